@@ -64,6 +64,15 @@ pub fn unit(index: Int) -> Vector {
   List.filled_by(width, i => if i == index { 1 } else { 0 })
 }
 
+pub fn add_weight(edit weights: Vector, index: Int, amount: Int) {
+  require 0 <= index < width
+  claim every x: AnyVector {
+    product(weights, x.items) == product(old weights, x.items) + amount * x.items[index]
+  }
+
+  weights[index] += amount
+}
+
 fn units() -> List<Vector> {
   claim every x: AnyVector { is_mix_of(result, x.items) }
 
@@ -138,7 +147,7 @@ fn difference(a: Vector, times_a: Int, b: Vector, times_b: Int) -> Vector {
   lowest
 }
 
-fn common_divisor(numbers: [Int]) -> Int {
+pub fn common_divisor(numbers: [Int]) -> Int {
   claim result > 0
   claim every n in numbers { n % result == 0 }
 

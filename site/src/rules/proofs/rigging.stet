@@ -1,0 +1,50 @@
+part of rigging
+
+proof fn wheels_are_linear(
+  wheels: [Pulley],
+  c: [Int],
+  times_c: Int,
+  a: [Int],
+  times_a: Int,
+  b: [Int],
+  times_b: Int,
+) {
+  require a.size == width, b.size == width, c.size == width
+  require every i in 0..width { c[i] * times_c == a[i] * times_a - b[i] * times_b }
+  claim drawn_under(wheels, c) * times_c
+    == drawn_under(wheels, a) * times_a - drawn_under(wheels, b) * times_b
+
+  if wheels.last() is some(last) {
+    others = wheels[..wheels.size - 1]
+    wheels_are_linear(others, c, times_c, a, times_a, b, times_b)
+    prove drawn_under(wheels, a) == drawn_under(others, a) + 2 * a[last.index()]
+    prove drawn_under(wheels, b) == drawn_under(others, b) + 2 * b[last.index()]
+    prove drawn_under(wheels, c) == drawn_under(others, c) + 2 * c[last.index()]
+    prove c[last.index()] * times_c == a[last.index()] * times_a - b[last.index()] * times_b
+  }
+}
+
+// A mix of two movements that keep the cords' lengths keeps them too.
+pub proof fn mixes_keep_lengths(
+  cords: [Cord],
+  c: [Int],
+  times_c: Int,
+  a: [Int],
+  times_a: Int,
+  b: [Int],
+  times_b: Int,
+) {
+  require a.size == width, b.size == width, c.size == width, times_c != 0
+  require every i in 0..width { c[i] * times_c == a[i] * times_a - b[i] * times_b }
+  require keeps_lengths(cords, a), keeps_lengths(cords, b)
+  claim keeps_lengths(cords, c)
+
+  prove every cord in cords { stretch(cord, c) == 0 } by {
+    wheels_are_linear(cord.wheels, c, times_c, a, times_a, b, times_b)
+    prove drawn_by(cord.from, c) * times_c
+      == drawn_by(cord.from, a) * times_a - drawn_by(cord.from, b) * times_b
+    prove drawn_by(cord.to, c) * times_c
+      == drawn_by(cord.to, a) * times_a - drawn_by(cord.to, b) * times_b
+    prove stretch(cord, c) * times_c == stretch(cord, a) * times_a - stretch(cord, b) * times_b
+  }
+}

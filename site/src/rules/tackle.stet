@@ -1,0 +1,97 @@
+// A rigging together with where everything in it now hangs.
+import json { Json }
+import ./fraction { Fraction }
+import ./linear { Vector, width }
+import ./motion { is_stuck }
+import ./rigging { Cord, Part, keeps_lengths }
+
+// Each ruler runs this many notches up and down from where its part rests.
+pub const travel = 6
+
+// A negative distance lets the cord out.
+pub type Notches = Int where -travel <= it <= travel
+
+pub data Pull { handle: Part, clamps: List<Part> = [], notches: Notches }
+pub Pull is Json
+
+pub type Outcome = moved | jammed
+
+// The thing at index i has dropped by exactly `drops[i] / per_notch` notches.
+pub type Tackle {
+  pub readonly cords: List<Cord>,
+  pub readonly drops: Vector,
+  pub readonly per_notch: Int,
+}
+  claim @per_notch > 0
+  claim keeps_lengths(@cords, @drops)
+
+pub fn Tackle.new(cords: [Cord]) -> Tackle {
+  claim result.cords == cords
+  claim every drop in result.drops { drop == 0 }
+
+  Tackle { cords, drops: List.filled(width, 0), per_notch: 1 }
+}
+
+pub fn Tackle.drop_of(self, part: Part) -> Fraction {
+  claim result.top * @per_notch == @drops[part.index()] * result.bottom
+
+  Fraction(@drops[part.index()], @per_notch)
+}
+
+// Whether the part is exactly this many notches lower in `after` than in `before`.
+pub spec fn has_dropped(part: Part, notches: Int, before: Tackle, after: Tackle) -> Bool {
+  after.drops[part.index()] * before.per_notch
+    == (before.drops[part.index()] + notches * before.per_notch) * after.per_notch
+}
+
+pub fn Tackle.pull(edit self, pull: Pull) -> Outcome {
+  claim @cords == old @cords
+  claim (result == :jammed) == is_stuck(@cords, pull.clamps, pull.handle)
+  claim if result == :jammed { identical(self, old self) }
+  claim if result == :moved { has_dropped(pull.handle, pull.notches, old self, self) }
+  claim every part in pull.clamps { has_dropped(part, 0, old self, self) }
+
+  step = motion.proportions(@cords, pull.clamps, pull.handle) else return :jammed
+  lead = step[pull.handle.index()]
+  if lead > 0 { @move(step, pull.notches, lead) } else { @move(step, -pull.notches, -lead) }
+  :moved
+}
+
+// Drops the thing at each index i by `step[i] * top / bottom`.
+fn Tackle.move(edit self, step: Vector, top: Int, bottom: Int) {
+  proved require bottom > 0 and keeps_lengths(@cords, step)
+  claim @cords == old @cords
+  claim every i in 0..width {
+    @drops[i] * old @per_notch * bottom
+      == (old @drops[i] * bottom + step[i] * top * old @per_notch) * @per_notch
+  }
+
+  sums: Vector = List.filled_by(width, i => @drops[i] * bottom + step[i] * top * @per_notch)
+  per_notch = @per_notch * bottom
+  divisor = linear.common_divisor(sums + [per_notch])
+  drops: Vector = List.filled_by(width, i => sums[i] / divisor)
+  proof rigging.mixes_keep_lengths(@cords, drops, divisor, @drops, bottom, step, -top * @per_notch)
+  @drops = drops
+  @per_notch = per_notch / divisor
+}
+
+// Returns a part that's past an end of its ruler, if there is one.
+pub fn Tackle.off_its_ruler(self) -> Part? {
+  Part.all.first_where(part => @drops[part.index()].abs() > travel * @per_notch)
+}
+
+// Cuts a pull short at the last whole notch before something would run off its ruler.
+pub fn Tackle.shortened(self, pull: Pull) -> Pull {
+  for size in reverse 1..=pull.notches.abs() {
+    shorter = Pull { ..pull, notches: if pull.notches < 0 { -size } else { size } }
+    if @after(shorter)?.off_its_ruler() is none { return shorter }
+  }
+
+  Pull { ..pull, notches: 0 }
+}
+
+// Returns the tackle as the pull would leave it, or none if that's jammed.
+pub fn Tackle.after(self, pull: Pull) -> Tackle? {
+  var tackle = self
+  if tackle.pull(pull) == :jammed { none } else { tackle }
+}
