@@ -38,6 +38,8 @@ pub fn Tackle.drop_of(self, part: Part) -> Fraction {
   Fraction(@drops[part.index()], @per_notch)
 }
 
+pub fn Tackle.readings(self) -> List<Fraction> { Part.all.map(part => @drop_of(part)) }
+
 // Whether the part is exactly this many notches lower in `after` than in `before`.
 pub spec fn has_dropped(part: Part, notches: Int, before: Tackle, after: Tackle) -> Bool {
   after.drops[part.index()] * before.per_notch
