@@ -1,4 +1,5 @@
-import ./helpers { Sketch, rig }
+import ./helpers { Sketch }
+import ./notation { rig }
 
 test "it doesn't matter which pulley is used, or which way a cord is threaded" {
   expect is_match(rig("a wheel1 nail, hook1 door"), rig("door hook3, nail wheel3 a"))

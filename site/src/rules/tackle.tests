@@ -1,4 +1,5 @@
-import ./helpers { Sketch, moves, rig }
+import ./helpers { Sketch, moves }
+import ./notation { rig }
 
 fn pulled(cords: Str, handle: Part, notches: Notches, clamps: List<Part> = []) -> Text {
   moves(Tackle(rig(cords)).after(Pull { handle, clamps, notches }))

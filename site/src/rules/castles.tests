@@ -1,0 +1,70 @@
+import ./delivery { Delivery }
+import ./helpers { Sketch }
+import ./matching
+import ./tackle { Pull, Tackle }
+
+// These were found by a separate search, which had arithmetic of its own.
+const deliveries: [List<(Part, Notches, List<Part>)>; castle_count] = [
+  [(:b, 4, []), (:a, -6, [])],
+  [(:b, 6, []), (:a, -6, [])],
+  [(:b, 5, []), (:a, -6, [])],
+  [(:a, -6, [:b]), (:c, -3, []), (:b, -6, [:a])],
+  [(:a, -6, [])],
+  [(:a, -6, [:b])],
+  [(:b, -2, [:a]), (:a, -6, [:b])],
+  [(:a, -6, [:c]), (:b, 4, [:wooden_spoon]), (:c, -6, [:a])],
+  [(:b, 2, []), (:b, -4, [:teaspoon, :ladle])],
+  [(:b, 4, [:a]), (:a, -5, [:b, :teaspoon])],
+]
+
+test "every castle's milk can be delivered without leaving the rulers" {
+  for index, castle in all {
+    var delivery = Delivery(castle.cords, castle.shelf)
+    for (handle, notches, clamps) in deliveries[index] {
+      expect not delivery.is_done()
+      expect delivery.pull(Pull { handle, notches, clamps }) == :moved
+      expect delivery.tackle.off_its_ruler() is none
+    }
+
+    expect delivery.is_done()
+  }
+}
+
+test "some pull moves each part of every castle" {
+  for castle in all {
+    results =
+      matching.every_pull(castle.parts()).filter_map(pull => Tackle(castle.cords).after(pull))
+    expect castle.parts().all(part => results.any(tackle => tackle.drop_of(part).top != 0))
+  }
+}
+
+test "no two castles have the same answer" {
+  for later in 0..castle_count {
+    for earlier in 0..later {
+      expect not matching.is_match(all[earlier].cords, all[later].cords)
+    }
+  }
+}
+
+// A near miss is the castle's own rigging with one cord replaced.
+test "a rigging is refused only if some pull shows why" (
+  index: CastleIndex,
+  sketch: Sketch,
+  is_near_miss: Bool,
+  replaced: u8,
+) {
+  castle = all[index]
+  fitting = sketch.cords().filter(cord => uses_only(cord, castle.parts()))
+  var guess = copy fitting
+  if is_near_miss {
+    guess = castle.cords
+    guess[Int(replaced) % guess.size] = fitting.first() else return
+  }
+
+  telling = matching.telling_pull(castle.parts(), castle.cords, guess)
+  expect (telling is none) == matching.is_match(castle.cords, guess)
+}
+
+fn uses_only(cord: Cord, parts: [Part]) -> Bool {
+  Part.all.all(part => parts.has(part) or not cord.is_tied_to(:part(part)))
+}
