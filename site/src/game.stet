@@ -1,0 +1,5 @@
+// Which castle is being played.
+import ./rules/castles
+
+pub live castle = castles.all[0]
+pub live parts = @castle.parts()

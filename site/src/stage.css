@@ -1,0 +1,20 @@
+.stage {
+  --ink: #33282a;
+  --twine: #8a6a43;
+  --pointer: #c92f22;
+  --ruler: #fff3c9;
+  --ruler-edge: #c2a75f;
+  display: block;
+  width: 100%;
+  user-select: none;
+}
+
+.name, .reading { text-anchor: middle; fill: #e3d2bd }
+.name { font: 14px var(--font-sans) }
+.reading { font: 700 22px var(--font-sans) }
+.reading.moved { fill: #ffd04a }
+
+@media (width < 600px) {
+  .name { font-size: 17px }
+  .reading { font-size: 27px }
+}

@@ -1,0 +1,50 @@
+// The picture that the game is played in.
+import ./game
+import ./pulling
+import ./rules/rigging { Part }
+import ./scene/cereal_box { CerealBox }
+import ./scene/fridge { Fridge }
+import ./scene/hanging { Clamp, Handle, Ruler, Spoon, Tail }
+import ./scene/kitchen { Kitchen }
+import ./scene/layout { Layout, floor_y }
+
+live scene = Layout { parts: game.parts, pose: layout.pose_of(pulling.tackle) }
+
+pub view Stage() {
+  <svg
+    class="stage"
+    viewBox="0 0 {layout.width} {layout.height}"
+    role="group"
+    aria-label="The castle"
+  >
+    <Kitchen/>
+    <Fridge drop={@scene.drop_of(:door)} is_celebrating={false}/>
+    for part in game.parts {
+      <g transform="translate({@scene.x_of(part)} 0)"><Column part={part}/></g>
+    }
+    <CerealBox pulley_count={game.castle.pulley_count()}/>
+  </svg>
+}
+
+// Everything that's drawn below one eyelet.
+view Column(part: Part) {
+  if part != :door {
+    <Ruler/>
+    <Tail part={part} drop={@scene.drop_of(part)}>
+      if part.has_handle() {
+        <Handle part={part} is_straining={pulling.jammed == part}/>
+      } else {
+        <Spoon part={part}/>
+      }
+    </Tail>
+  }
+  <Clamp part={part} is_on={pulling.clamps.has(part)} on.toggle={pulling.toggle_clamp(part)}/>
+  <Reading part={part}/>
+}
+
+view Reading(part: Part) {
+  live drop = pulling.tackle.drop_of(part)
+
+  <text class="name" y={floor_y + 22.0}>{part.label}</text>
+  <text class="reading" class.moved={@drop.top != 0} y={floor_y + 47.0}>{@drop.arrow_text()}</text>
+}
