@@ -6,3 +6,5 @@
 .pull-a { background: var(--handle-a) }
 .pull-b { background: var(--handle-b) }
 .pull-c { background: var(--handle-c) }
+p { margin: 0; min-height: 1.5em; color: var(--muted-foreground) }
+p.jammed { color: var(--primary-text); font-weight: 700 }

@@ -1,12 +1,17 @@
 // Buttons that do what dragging a handle does.
+import ./animation
 import ./game
 import ./pulling
+import ./rules/rigging { Part }
 import ./rules/tackle { Notches, travel }
 
 var distance: Notches = 4
 var is_letting_out = false
 
-pub live notches: Notches = if @is_letting_out { -@distance } else { @distance }
+pub fn pull(handle: Part) {
+  animation.rewind()
+  pulling.pull(handle, if @is_letting_out { -@distance } else { @distance })
+}
 
 pub view PullControls() {
   <section class="controls" aria-label="Pull a cord">
@@ -31,10 +36,13 @@ pub view PullControls() {
     </div>
     <div class="row">
       for handle in game.parts.filter(part => part.has_handle()) {
-        <button class="pull pull-{handle.name}" on.click={pulling.pull(handle, @notches)}>
+        <button class="pull pull-{handle.name}" on.click={pull(handle)}>
           "{if @is_letting_out { "Let out" } else { "Pull" }} {handle.label}"
         </button>
       }
     </div>
+    <p role="status" class.jammed={pulling.jammed_handle is not none}>
+      {pulling.attempt?.summary() else "Drag a handle in the picture, or press its button."}
+    </p>
   </section>
 }

@@ -1,4 +1,16 @@
-import test_tabs { BrowserTab, css }
+import test_tabs { BrowserTab, css, open_tab }
 
 // The distances that are written under the parts, from left to right.
 pub fn readings(tab: BrowserTab) -> Text { tab.texts(css(".reading")).join(" ") }
+
+pub fn status(tab: BrowserTab) -> Text { tab.texts(css(".controls [role=status]")).join("") }
+
+// Opens the page at a size where one pixel is one unit of the picture.
+pub fn open_life_size() -> BrowserTab {
+  tab = open_tab("/")
+  tab.resize(1400, 804)
+  tab
+}
+
+// Moves the pointer to a point of the picture.
+pub fn point(tab: BrowserTab, x: F64, y: F64) { tab.point_at(css(".stage"), x, y) }

@@ -1,26 +1,42 @@
 // The clamps and the pulls, and where they've left everything.
 import ./game
+import ./rules/attempt { Attempt }
 import ./rules/rigging { Part }
 import ./rules/tackle { Notches, Pull, Tackle }
 
 pub var clamps: List<Part> = []
 
-// The latest pull. Each one is made from rest.
-var latest: Pull? = none
+// The pull that was made last.
+var latest: Attempt? = none
 
-live at_rest = Tackle(game.castle.cords)
-live pulled = if @latest is some(pull) { @at_rest.after(pull) } else { @at_rest }
+// How many pulls have been made, so that one that's repeated is seen to happen again.
+pub var pull_count = 0
 
-pub live tackle = @pulled else @at_rest
+// The pull that a drag will make if it's let go now.
+var preview: Attempt? = none
 
-// The handle that has just failed to move.
-pub live jammed = if @pulled is none { @latest?.handle } else { none }
+pub live attempt = @preview else @latest
+
+// Each pull is made from rest.
+pub live start = Tackle(game.castle.cords)
+pub live tackle = @attempt?.after else @start
+
+pub live jammed_handle = if @attempt?.outcome == :jammed { @attempt?.pull.handle } else { none }
 
 pub fn toggle_clamp(part: Part) {
   @clamps = game.parts.filter(other => @clamps.has(other) != (other == part))
   @latest = none
 }
 
-pub fn pull(handle: Part, notches: Notches) {
-  @latest = @at_rest.shortened(Pull { handle, clamps: @clamps, notches })
+fn attempt_of(handle: Part, notches: Notches) -> Attempt {
+  Attempt(@start, Pull { handle, clamps: @clamps, notches })
 }
+
+pub fn pull(handle: Part, notches: Notches) {
+  @preview = none
+  @latest = if notches == 0 { none } else { attempt_of(handle, notches) }
+  @pull_count += 1
+}
+
+pub fn show_preview(handle: Part, notches: Notches) { @preview = attempt_of(handle, notches) }
+pub fn end_preview() { @preview = none }

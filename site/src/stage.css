@@ -7,7 +7,11 @@
   display: block;
   width: 100%;
   user-select: none;
+  touch-action: pinch-zoom;
 }
+
+.grip { cursor: grab }
+.grip:active { cursor: grabbing }
 
 .name, .reading { text-anchor: middle; fill: #e3d2bd }
 .name { font: 14px var(--font-sans) }

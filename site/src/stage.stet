@@ -1,14 +1,16 @@
 // The picture that the game is played in.
+import ./animation
+import ./dragging
 import ./game
 import ./pulling
 import ./rules/rigging { Part }
 import ./scene/cereal_box { CerealBox }
 import ./scene/fridge { Fridge }
-import ./scene/hanging { Clamp, Handle, Ruler, Spoon, Tail }
+import ./scene/hanging { Clamp, Handle, JamSign, Ruler, Spoon, Tail }
 import ./scene/kitchen { Kitchen }
 import ./scene/layout { Layout, floor_y }
 
-live scene = Layout { parts: game.parts, pose: layout.pose_of(pulling.tackle) }
+live scene = Layout { parts: game.parts, pose: animation.pose }
 
 pub view Stage() {
   <svg
@@ -16,6 +18,9 @@ pub view Stage() {
     viewBox="0 0 {layout.width} {layout.height}"
     role="group"
     aria-label="The castle"
+    on.pointermove={dragging.follow(event)}
+    on.pointerup={dragging.release(event)}
+    on.pointercancel={dragging.cancel()}
   >
     <Kitchen/>
     <Fridge drop={@scene.drop_of(:door)} is_celebrating={false}/>
@@ -23,6 +28,9 @@ pub view Stage() {
       <g transform="translate({@scene.x_of(part)} 0)"><Column part={part}/></g>
     }
     <CerealBox pulley_count={game.castle.pulley_count()}/>
+    if pulling.jammed_handle is some(handle) {
+      <JamSign key={pulling.pull_count} x={@scene.x_of(handle)}/>
+    }
   </svg>
 }
 
@@ -32,7 +40,15 @@ view Column(part: Part) {
     <Ruler/>
     <Tail part={part} drop={@scene.drop_of(part)}>
       if part.has_handle() {
-        <Handle part={part} is_straining={pulling.jammed == part}/>
+        // The empty handler keeps the pointer with this handle when it leaves the picture.
+        <g
+          class="grip"
+          data-handle={part.name}
+          on.pointerdown={dragging.grab(part, event)}
+          on.pointermove={}
+        >
+          <Handle part={part} is_straining={pulling.jammed_handle == part}/>
+        </g>
       } else {
         <Spoon part={part}/>
       }

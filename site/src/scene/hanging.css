@@ -25,3 +25,13 @@
 .clamp:hover .peg { opacity: 1 }
 [aria-pressed="true"] .peg { translate: 0 0; opacity: 1 }
 [aria-pressed="true"] .jaw { rotate: 0deg; fill: var(--clamp) }
+
+.jam-sign { pointer-events: none }
+.jam-sign path { fill: #ffd04a; stroke: var(--ink); stroke-width: 2; stroke-linejoin: round }
+.jam-sign text { font: 800 20px var(--font-sans); fill: #a51e12; text-anchor: middle }
+
+@media (prefers-reduced-motion: no-preference) {
+  .jam-sign { animation: pop 0.25s cubic-bezier(0.3, 1.8, 0.6, 1) }
+}
+
+@keyframes pop { from { scale: 0.3 } }

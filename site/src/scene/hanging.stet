@@ -35,6 +35,7 @@ pub view Tail(part: Part, drop: F64, children: view()) {
 }
 
 pub view Handle(part: Part, is_straining: Bool) {
+  <rect class="reach" x="-34" y="-10" width="68" height="112"/>
   <g transform="translate(0 38)"><mouse.Dangling is_straining={is_straining}/></g>
   <circle class="knob knob-{part.name}" cy="22" r="17"/>
   <text class="letter" y="29">{part.label}</text>
@@ -81,6 +82,15 @@ pub view Clamp(part: Part, is_on: Bool, on.toggle) {
       <path class="jaw upper" d="M -10 -1 v -4 q 0 -3 4 -3 H 38 v 4 L 14 -1 Z"/>
       <path class="jaw lower" d="M -10 1 v 4 q 0 3 4 3 H 38 v -4 L 14 1 Z"/>
       <circle class="spring" cx="14" r="3.5"/>
+    </g>
+  </g>
+}
+
+pub view JamSign(x: F64) {
+  <g transform="translate({max(x, 84.0)} 446) rotate(-6)">
+    <g class="jam-sign">
+      <path d="M -62 -18 l 20 2 l 8 -14 l 18 10 l 16 -13 l 14 13 l 20 -9 l 7 13 l 22 -1 l -6 16 l 11 14 l -21 4 l -6 14 l -21 -9 l -18 12 l -14 -12 l -22 9 l -5 -14 l -23 -2 l 9 -16 Z"/>
+      <text y="8">"Jammed!"</text>
     </g>
   </g>
 }

@@ -1,0 +1,54 @@
+// Pulling a handle with the pointer.
+import ./controls
+import ./pulling
+import ./rules/rigging { Part }
+import ./rules/tackle { Notches, travel }
+import ./scene/layout
+
+data Drag {
+  handle: Part,
+  pointer_id: Int,
+  start_y: F64,
+  // A handle that's already been moved is picked up where it is.
+  head_start: F64,
+  // This is none until the pointer has moved far enough not to be a tap.
+  notches: Notches? = none,
+}
+
+var drag: Drag? = none
+
+pub fn grab(handle: Part, event: PointerEvent) {
+  if event.button != 0 or @drag is not none { return }
+  head_start = pulling.tackle.drop_of(handle).to_float() - pulling.start.drop_of(handle).to_float()
+  @drag = Drag { handle, pointer_id: event.id, start_y: event.client_y, head_start }
+}
+
+// The event has to be the whole picture's, since its width gives the scale.
+pub fn follow(event: PointerEvent) {
+  held = @drag else return
+  pixels = event.client_y - held.start_y
+  if event.id != held.pointer_id or (held.notches is none and pixels.abs() < 4.0) { return }
+
+  distance = held.head_start + pixels * layout.width / event.width / layout.notch
+  notches: Notches = distance.round().to_int_clamped(-travel, travel)
+  if notches == held.notches { return }
+  @drag = Drag { ..held, notches }
+  pulling.show_preview(held.handle, notches)
+}
+
+// A tap makes the same pull as the handle's button.
+pub fn release(event: PointerEvent) {
+  held = @drag else return
+  if event.id != held.pointer_id { return }
+  @drag = none
+  if held.notches is some(notches) {
+    pulling.pull(held.handle, notches)
+  } else {
+    controls.pull(held.handle)
+  }
+}
+
+pub fn cancel() {
+  @drag = none
+  pulling.end_preview()
+}

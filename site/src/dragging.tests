@@ -1,0 +1,62 @@
+import test_tabs { css, open_tab, wait }
+import ./helpers { open_life_size, point, readings, status }
+
+with test_tabs
+
+// Handle A rests at (109, 518), and a notch is 11 units.
+test "a handle follows the pointer a notch at a time, and is picked up again where it was left" {
+  tab = open_life_size()
+  point(tab, 109.0, 518.0)
+  tab.pointer_down()
+  point(tab, 109.0, 541.0)
+  expect readings(tab) == "↓2 0 ↑2 0 0"
+  point(tab, 109.0, 710.0)
+  tab.pointer_up()
+  expect readings(tab) == "↓6 0 ↑6 0 0"
+
+  wait(2s)
+  point(tab, 109.0, 584.0)
+  tab.pointer_down()
+  point(tab, 109.0, 507.0)
+  tab.pointer_up()
+  expect readings(tab) == "↑1 0 ↓1 0 0"
+  expect status(tab) == "A went up 1 notch."
+}
+
+test "a tap on a handle makes the chosen pull" {
+  tab = open_life_size()
+  tab.click("2 notches")
+  tab.click(css("[data-handle=b]"))
+  expect readings(tab) == "0 ↓2 0 ↑2 ↑2"
+}
+
+test "a jammed handle stays where it is, however far it's dragged" {
+  tab = open_life_size()
+  tab.click("Clamp the door")
+  point(tab, 109.0, 518.0)
+  tab.pointer_down()
+  point(tab, 109.0, 600.0)
+  wait(1s)
+  expect tab.attribute(css("[data-part=a]"), "transform") == "translate(0 496.0)"
+  tab.pointer_up()
+  expect readings(tab) == "0 0 0 0 0" and tab.count(css(".jam-sign")) == 1
+  expect status(tab) == "Jammed! A can't budge, so nothing moved."
+
+  tab.click("Clamp the door")
+  expect tab.count(css(".jam-sign")) == 0
+}
+
+test "the picture comes to rest where the readings say" {
+  tab = open_tab("/")
+  tab.click("Pull B")
+  wait(2s)
+  expect tab.attribute(css("[data-part=b]"), "transform") == "translate(0 540.0)"
+  expect tab.attribute(css("[data-part=ladle]"), "transform") == "translate(0 452.0)"
+
+  tab.click("↑ Up")
+  tab.click("6 notches")
+  tab.click("Let out A")
+  wait(2s)
+  expect tab.attribute(css("[data-part=ladle]"), "transform") == "translate(0 496.0)"
+  expect tab.attribute(css(".door"), "transform") == "translate(418 632) rotate(89.9)"
+}
