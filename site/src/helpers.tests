@@ -14,3 +14,10 @@ pub fn open_life_size() -> BrowserTab {
 
 // Moves the pointer to a point of the picture.
 pub fn point(tab: BrowserTab, x: F64, y: F64) { tab.point_at(css(".stage"), x, y) }
+
+// The notebook's lines, with the cells of each from left to right.
+pub fn notebook(tab: BrowserTab) -> List<Text> {
+  columns = tab.count(css(".notebook th"))
+  cells = tab.texts(css(".notebook td:has(.pulled, .clamped, .distance)"))
+  cells.chunks(columns).map(line => line.join(" | "))
+}

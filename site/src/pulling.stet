@@ -34,8 +34,25 @@ fn attempt_of(handle: Part, notches: Notches) -> Attempt {
 
 pub fn pull(handle: Part, notches: Notches) {
   @preview = none
-  @latest = if notches == 0 { none } else { attempt_of(handle, notches) }
+  @latest = none
+  if notches == 0 { return }
+
+  made = attempt_of(handle, notches)
+  @latest = made
   @pull_count += 1
+  game.note(made.pull)
+}
+
+// Makes a pull from the notebook, which keeps its place there.
+pub fn repeat(pull: Pull) {
+  @clamps = pull.clamps
+  @latest = Attempt(@start, pull)
+  @pull_count += 1
+}
+
+pub fn reset() {
+  @clamps = []
+  @latest = none
 }
 
 pub fn show_preview(handle: Part, notches: Notches) { @preview = attempt_of(handle, notches) }

@@ -7,14 +7,14 @@ part proofs/rigging
 import json { Json }
 import ./linear { AnyVector, Vector, product, solves, width }
 
-pub table Part | label: Str     | noun: Str {
-  a            | "A"            | "cord A"
-  b            | "B"            | "cord B"
-  c            | "C"            | "cord C"
-  door         | "Door"         | "the door"
-  teaspoon     | "Teaspoon"     | "the teaspoon"
-  ladle        | "Ladle"        | "the ladle"
-  wooden_spoon | "Wooden spoon" | "the wooden spoon"
+pub table Part | label: Str | noun: Str {
+  a            | "A"        | "cord A"
+  b            | "B"        | "cord B"
+  c            | "C"        | "cord C"
+  door         | "Door"     | "the door"
+  teaspoon     | "Teaspoon" | "the teaspoon"
+  ladle        | "Ladle"    | "the ladle"
+  wooden_spoon | "Wooden"   | "the wooden spoon"
 }
 
 pub table Pulley | number: Int {

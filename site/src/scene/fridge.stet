@@ -53,8 +53,8 @@ pub view Fridge(drop: F64, is_celebrating: Bool) {
 }
 
 view Keep() {
-  <path class="flagpole" d="M 304 404 V 372"/>
-  <path class="flag" d="M 304 372 l 30 8 l -30 8 Z"/>
+  <path class="flagpole" d="M 334 404 V 372"/>
+  <path class="flag" d="M 334 372 l 30 8 l -30 8 Z"/>
   <path class="chrome" d="M 308 650 V {floor_y - 2.0} M 394 650 V {floor_y - 2.0}"/>
   <path
     class="enamel"

@@ -1,0 +1,16 @@
+h2 { display: flex; justify-content: space-between; align-items: baseline; margin: 0 0 0.4rem; font-size: 1.1rem }
+small { font: 0.8rem var(--font-sans); color: var(--muted-foreground) }
+
+.notebook :global(table) { width: 100%; table-layout: fixed }
+.notebook :global(:is(th, td)) { padding: 0.35rem 0.1rem; text-align: center; min-width: 0 }
+.notebook :global(th > *) { justify-content: center }
+
+.distance { font-weight: 700 }
+.distance.still { font-weight: 400; color: var(--muted-foreground) }
+.pulled, .clamped { display: inline-block; border-radius: 1rem; padding: 0.1rem 0.45rem }
+.clamped { font-size: 0.72rem; padding-inline: 0.3rem; background: var(--clamp); color: #2b1400 }
+.pulled { width: auto; min-width: 2.5rem; text-align: center; color: white; font-weight: 700 }
+.pulled:hover { filter: brightness(1.15) }
+.pulled-a { background: var(--handle-a) }
+.pulled-b { background: var(--handle-b) }
+.pulled-c { background: var(--handle-c) }

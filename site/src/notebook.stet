@@ -1,0 +1,94 @@
+// The table of every pull that's been tried on the castle.
+import fields
+import extra/data_table
+import ./animation
+import ./game
+import ./pulling
+import ./rules/rigging { Cord, Part }
+import ./rules/tackle { Pull, Tackle }
+
+// The readings are indexed by part.
+data Line { position: Int, castle: List<Text> }
+Line is fields.Fields
+
+fn results(cords: [Cord], pull: Pull) -> List<Text> {
+  after = Tackle(cords).after(pull)
+    else return Part.all.map(part => if part == pull.handle { "jam" } else { "0" })
+  after.readings().map(drop => drop.arrow_text())
+}
+
+fn repeat(pull: Pull) {
+  animation.rewind()
+  pulling.repeat(pull)
+}
+
+fn heading(part: Part) -> Str {
+  match part {
+    :teaspoon => "Tea"
+    :wooden_spoon => "Wood"
+    else => part.label
+  }
+}
+
+pub view Notebook() {
+  live pulls = game.progress.notebook
+  live lines = List.filled_by(@pulls.size, position => Line {
+    position,
+    castle: results(game.castle.cords, @pulls[position]),
+  })
+
+  live columns = game.parts.map(
+    part => data_table.column(
+      part.name,
+      heading(part),
+      sortable: false,
+      width: 48,
+      searchable: false,
+      has_data: false,
+    )
+  )
+  live table = data_table.table(@lines, line => "{line.position}", @columns, is_paged: false)
+
+  <section class="notebook">
+    <h2>"Notebook" <small>"Distances are in notches"</small></h2>
+    <data_table.Table
+      table={@table}
+      label="Notebook"
+      empty="Each pull on the castle is written down here."
+      cards={false}
+    >
+      view cell(line, field) {
+        if Part.from_name(field) is some(part) and @pulls.get(line.position) is some(pull) {
+          <Cell part={part} pull={pull} reading={line.castle[part.index()]}/>
+        }
+      }
+    </data_table.Table>
+  </section>
+}
+
+view Cell(part: Part, pull: Pull, reading: Str) {
+  if part == pull.handle {
+    <button
+      class="plain pulled pulled-{part.name}"
+      aria-label="Repeat: {describe(pull)}"
+      title="Repeat this pull"
+      on.click={repeat(pull)}
+    >
+      {reading}
+    </button>
+  } else if pull.clamps.has(part) {
+    <span class="clamped">"clamp"</span>
+  } else {
+    <span class="distance" class.still={reading == "0"}>{reading}</span>
+  }
+}
+
+pub fn describe(pull: Pull) -> Text {
+  clamped = if pull.clamps.is_empty() {
+    "nothing"
+  } else {
+    pull.clamps.map(part => part.noun).join(" and ")
+  }
+
+  "pull {pull.handle.label} with {clamped} clamped"
+}

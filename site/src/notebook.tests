@@ -1,0 +1,59 @@
+import test_tabs { css, open_tab }
+import ./helpers { notebook, readings, status }
+
+with test_tabs
+
+test "each pull is written down with its clamps, and the newest is first" {
+  tab = open_tab("/")
+  expect tab.is_visible("Each pull on the castle is written down here.")
+  tab.click("Castle 4: Cheddar Barbican")
+  tab.click("Pull A")
+  tab.click("Clamp cord B")
+  tab.click("3 notches")
+  tab.click("Pull A")
+  tab.click("Clamp the door")
+  tab.click("Pull A")
+  expect tab.texts(css(".notebook th")) == ["A", "B", "C", "Door", "Tea", "Ladle"]
+  expect notebook(tab) == [
+    "jam | clamp | 0 | clamp | 0 | 0",
+    "↓3 | clamp | 0 | ↑3/2 | 0 | 0",
+    "↓4 | ↑4/5 | 0 | ↑8/5 | 0 | 0",
+  ]
+}
+
+test "a pull that differs only in distance replaces its line, and one that's cut short says so" {
+  tab = open_tab("/")
+  tab.click("Castle 3: Twin Spoon Tower")
+  tab.click("Clamp the ladle")
+  tab.click("1 notch")
+  tab.click("Pull B")
+  tab.click("5 notches")
+  tab.click("Pull B")
+  expect notebook(tab) == ["0 | ↓3 | 0 | ↑6 | clamp"]
+  expect status(tab) == "B went down 3 notches. Any further would run the teaspoon off its ruler."
+}
+
+test "a line can be repeated, clamps and all" {
+  tab = open_tab("/")
+  tab.click("Clamp the ladle")
+  tab.click("Pull A")
+  tab.click("Clamp the ladle")
+  tab.click("Pull B")
+  tab.click("Repeat: pull A with the ladle clamped")
+  expect readings(tab) == "↓4 0 ↑4 0 0"
+  expect tab.count(css(".clamp[aria-pressed=true]")) == 1
+  expect notebook(tab) == ["0 | ↓4 | 0 | ↑4 | ↑4", "↓4 | 0 | ↑4 | 0 | clamp"]
+}
+
+test "each castle has its own notebook, which outlasts a reload" {
+  tab = open_tab("/")
+  tab.click("Clamp the ladle")
+  tab.click("Pull A")
+  tab.click("Castle 2: Halfpint Keep")
+  expect notebook(tab).is_empty() and readings(tab) == "0 0 0 0 0"
+  tab.click("Pull B")
+  tab.reload()
+  expect notebook(tab) == ["0 | ↓4 | 0 | ↑2 | ↑2"]
+  tab.click("Castle 1: Butter Gate")
+  expect notebook(tab) == ["↓4 | 0 | ↑4 | 0 | clamp"]
+}
