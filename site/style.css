@@ -13,3 +13,11 @@
 }
 
 body { background: light-dark(#faf3e3, #211a17) }
+
+/* The cords have the same colors in the picture and in the list beside it. */
+.cord-1 { --cord: #e2473a }
+.cord-2 { --cord: #2f8fe0 }
+.cord-3 { --cord: #35b36b }
+.cord-4 { --cord: #b769e0 }
+.cord-5 { --cord: #f79a2c }
+.cord-6 { --cord: #18c2c2 }

@@ -19,8 +19,6 @@ main {
   box-shadow: 0 0 0 1px rgb(60 40 20 / 0.25), 0 6px 20px rgb(60 40 20 / 0.18);
 }
 
-.panel { display: grid; grid-template-columns: minmax(0, 1fr); gap: 0.9rem }
-
 @media (width < 900px) {
   .page { padding-inline: 0.5rem }
   h1 { font-size: 1.2rem }

@@ -1,14 +1,41 @@
-import ./controls { PullControls }
+import widgets/shortcuts { Command }
+import ./dragging
+import ./game
 import ./navigation { CastlePicker }
-import ./notebook { Notebook }
+import ./panel { Panel }
 import ./stage { Stage }
+import ./threading
+
+type Shortcut = let_go | undo | redo
+
+const commands = [
+  Command { id: Shortcut.let_go, label: "Let go of a cord", keys: "escape" },
+  Command { id: Shortcut.undo, label: "Undo on the pegboard", keys: "mod+z" },
+  Command { id: Shortcut.redo, label: "Redo on the pegboard", keys: "mod+shift+z" },
+]
+
+fn run(shortcut: Shortcut) {
+  match shortcut {
+    :let_go => {
+      threading.put_down()
+      dragging.cancel()
+    }
+    :undo => if game.step == :rebuild { threading.undo() }
+    :redo => if game.step == :rebuild { threading.redo() }
+  }
+}
 
 view Page() {
-  <div class="page">
+  var keys = shortcuts.Listener()
+
+  <div
+    class="page"
+    on.keydown={if @keys.press(event, commands) is some(shortcut) { run(shortcut) }}
+  >
     <header><h1>"The Fridge Door Drawbridge"</h1><CastlePicker/></header>
     <main>
       <div class="frame"><Stage/></div>
-      <div class="panel"><PullControls/><Notebook/></div>
+      <Panel/>
     </main>
   </div>
 }

@@ -1,18 +1,33 @@
 // Which castle is being played, and the progress that's saved.
 import storage
 import ./rules/castles { CastleIndex }
+import ./rules/pegboard { Pegboard }
 import ./rules/progress { Campaign }
 import ./rules/tackle { Pull }
 
-live saved = storage.slot("drawbridge", Campaign {})
+pub table Step | label: Str {
+  measure      | "1. Measure"
+  rebuild      | "2. Rebuild"
+}
+
+// How many times another tab has saved.
+pub var outside_changes = 0
+
+live saved = storage.slot("drawbridge", Campaign {}, on.outside_change: @outside_changes += 1)
 pub live campaign = @saved.value
 
 // This is read from storage just once, so that two tabs can be in different castles.
 pub var castle_index: CastleIndex = @campaign.last_played
+pub var step = Step.measure
 
 pub live castle = castles.all[@castle_index]
 pub live parts = @castle.parts()
 pub live progress = @campaign.progress(@castle_index)
+
+// The cords that are in the picture, or behind the box.
+pub live cords = if @step == :rebuild { @progress.board.cords } else { @castle.cords }
+
+pub fn open_step(next: Step) { @step = next }
 
 pub fn open_castle(index: CastleIndex) {
   @castle_index = index
@@ -22,4 +37,9 @@ pub fn open_castle(index: CastleIndex) {
 pub fn note(pull: Pull) {
   index = @castle_index
   @saved.change(it => it.in_castle(index).note(pull))
+}
+
+pub fn set_board(board: Pegboard) {
+  index = @castle_index
+  @saved.change(it => it.in_castle(index).board = board)
 }

@@ -21,3 +21,15 @@ pub fn notebook(tab: BrowserTab) -> List<Text> {
   cells = tab.texts(css(".notebook td:has(.pulled, .clamped, .distance)"))
   cells.chunks(columns).map(line => line.join(" | "))
 }
+
+// Clicks each spot of some cords, which are written as in "A, Wheel 1, Beam; Hook 1, Door".
+pub fn thread(tab: BrowserTab, cords: Str) {
+  for spot in cords.replace(";", ",").split(',') {
+    name = spot.trim()
+    tab.click(if name.starts_with("Wheel") { "Pass under {name}" } else { "Tie to {name}" })
+  }
+}
+
+pub fn listed_cords(tab: BrowserTab) -> List<Text> {
+  tab.texts(css("[aria-label='Your cords'] span"))
+}

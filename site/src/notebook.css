@@ -3,6 +3,7 @@ small { font: 0.8rem var(--font-sans); color: var(--muted-foreground) }
 
 .notebook :global(table) { width: 100%; table-layout: fixed }
 .notebook :global(:is(th, td)) { padding: 0.35rem 0.1rem; text-align: center; min-width: 0 }
+.notebook :global(:is(col, th)) { width: auto !important }
 .notebook :global(th > *) { justify-content: center }
 
 .distance { font-weight: 700 }

@@ -6,6 +6,7 @@ import ./game
 import ./pulling
 import ./rules/rigging { Cord, Part }
 import ./rules/tackle { Pull, Tackle }
+import ./rules/wording
 
 // The readings are indexed by part.
 data Line { position: Int, castle: List<Text> }
@@ -70,7 +71,7 @@ view Cell(part: Part, pull: Pull, reading: Str) {
   if part == pull.handle {
     <button
       class="plain pulled pulled-{part.name}"
-      aria-label="Repeat: {describe(pull)}"
+      aria-label="Repeat: {wording.pull(pull)}"
       title="Repeat this pull"
       on.click={repeat(pull)}
     >
@@ -81,14 +82,4 @@ view Cell(part: Part, pull: Pull, reading: Str) {
   } else {
     <span class="distance" class.still={reading == "0"}>{reading}</span>
   }
-}
-
-pub fn describe(pull: Pull) -> Text {
-  clamped = if pull.clamps.is_empty() {
-    "nothing"
-  } else {
-    pull.clamps.map(part => part.noun).join(" and ")
-  }
-
-  "pull {pull.handle.label} with {clamped} clamped"
 }

@@ -18,7 +18,7 @@ var preview: Attempt? = none
 pub live attempt = @preview else @latest
 
 // Each pull is made from rest.
-pub live start = Tackle(game.castle.cords)
+pub live start = Tackle(game.cords)
 pub live tackle = @attempt?.after else @start
 
 pub live jammed_handle = if @attempt?.outcome == :jammed { @attempt?.pull.handle } else { none }
@@ -40,7 +40,7 @@ pub fn pull(handle: Part, notches: Notches) {
   made = attempt_of(handle, notches)
   @latest = made
   @pull_count += 1
-  game.note(made.pull)
+  if game.step == :measure { game.note(made.pull) }
 }
 
 // Makes a pull from the notebook, which keeps its place there.
@@ -50,9 +50,11 @@ pub fn repeat(pull: Pull) {
   @pull_count += 1
 }
 
+pub fn let_go() { @latest = none }
+
 pub fn reset() {
   @clamps = []
-  @latest = none
+  let_go()
 }
 
 pub fn show_preview(handle: Part, notches: Notches) { @preview = attempt_of(handle, notches) }

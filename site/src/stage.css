@@ -10,6 +10,7 @@
   touch-action: pinch-zoom;
 }
 
+.can-cut :global(.rope:hover) { cursor: pointer; opacity: 0.55 }
 .grip { cursor: grab }
 .grip:active { cursor: grabbing }
 

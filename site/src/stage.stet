@@ -3,35 +3,63 @@ import ./animation
 import ./dragging
 import ./game
 import ./pulling
-import ./rules/rigging { Part }
+import ./rules/rigging { Part, Pulley }
 import ./scene/cereal_box { CerealBox }
 import ./scene/fridge { Fridge }
 import ./scene/hanging { Clamp, Handle, JamSign, Ruler, Spoon, Tail }
-import ./scene/kitchen { Kitchen }
+import ./scene/kitchen { Kitchen, Workshop }
 import ./scene/layout { Layout, floor_y }
+import ./scene/ropes { Ropes }
+import ./spots { Spots }
+import ./threading
 
 live scene = Layout { parts: game.parts, pose: animation.pose }
+
+live is_pegboard = game.step == :rebuild
 
 pub view Stage() {
   <svg
     class="stage"
     viewBox="0 0 {layout.width} {layout.height}"
     role="group"
-    aria-label="The castle"
-    on.pointermove={dragging.follow(event)}
-    on.pointerup={dragging.release(event)}
+    aria-label={if @is_pegboard { "Your pegboard" } else { "The castle" }}
+    on.pointermove={
+      dragging.follow(event)
+      if @is_pegboard { spots.follow(@scene, event) }
+    }
+    on.pointerup={
+      dragging.release(event)
+      spots.release()
+    }
     on.pointercancel={dragging.cancel()}
+    on.pointerleave={spots.leave()}
   >
-    <Kitchen/>
+    if @is_pegboard { <Workshop/> } else { <Kitchen/> }
     <Fridge drop={@scene.drop_of(:door)} is_celebrating={false}/>
     for part in game.parts {
       <g transform="translate({@scene.x_of(part)} 0)"><Column part={part}/></g>
     }
-    <CerealBox pulley_count={game.castle.pulley_count()}/>
+    if @is_pegboard {
+      <PlayersRigging/>
+    } else {
+      <CerealBox pulley_count={game.castle.pulley_count()}/>
+    }
     if pulling.jammed_handle is some(handle) {
       <JamSign key={pulling.pull_count} x={@scene.x_of(handle)}/>
     }
   </svg>
+}
+
+view PlayersRigging() {
+  <g class.can-cut={threading.in_hand is none}>
+    <Ropes
+      scene={@scene}
+      cords={game.cords}
+      pulleys={Pulley.all}
+      on.pick={if threading.in_hand is none { threading.cut(value) }}
+    />
+  </g>
+  <Spots scene={@scene}/>
 }
 
 // Everything that's drawn below one eyelet.

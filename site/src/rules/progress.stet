@@ -1,12 +1,14 @@
 // What the player has done so far, which is kept between visits.
 import json { Json }
 import ./castles { CastleIndex }
+import ./pegboard { Pegboard }
 import ./tackle { Pull }
 
 // The progress in one castle.
 pub type Progress {
   // The newest pull is first. Its results aren't kept, since they follow from the castle.
   pub readonly notebook: List<Pull> = [],
+  pub board: Pegboard = Pegboard(),
 }
 
 pub Progress is Json

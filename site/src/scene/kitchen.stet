@@ -1,5 +1,5 @@
-// The wall behind the castle, and the counter that it stands on.
-import ./layout { floor_y, height, width }
+// The backdrops: the kitchen wall behind the castle, and the pegboard behind its copy.
+import ./layout { eyelet_y, floor_y, height, width }
 
 pub view Kitchen() {
   <defs>
@@ -12,6 +12,22 @@ pub view Kitchen() {
     </pattern>
   </defs>
   <rect width={width} height={floor_y} fill="url(#tiles)"/>
+  <Counter/>
+}
+
+pub view Workshop() {
+  <defs>
+    <pattern id="holes" width="22" height="22" patternUnits="userSpaceOnUse">
+      <rect class="hardboard" width="22" height="22"/>
+      <circle class="hole" cx="11" cy="11" r="2.2"/>
+    </pattern>
+  </defs>
+  <rect width={width} height={floor_y} fill="url(#holes)"/>
+  <rect class="paper" y={eyelet_y} width={width} height={floor_y - eyelet_y}/>
+  <Counter/>
+}
+
+view Counter() {
   <rect class="counter" y={floor_y} width={width} height={height - floor_y}/>
   <rect class="counter-edge" y={floor_y} width={width} height="4"/>
 }

@@ -1,0 +1,43 @@
+// Puts pulls, cords and spots into words.
+import ./pegboard { Refusal, Spot, max_cords }
+import ./rigging { Cord, Knot }
+import ./tackle { Pull }
+
+pub fn pull(pull: Pull) -> Text {
+  clamped = if pull.clamps.is_empty() {
+    "nothing"
+  } else {
+    pull.clamps.map(part => part.noun).join(" and ")
+  }
+
+  "pull {pull.handle.label} with {clamped} clamped"
+}
+
+pub fn knot(knot: Knot) -> Text {
+  match knot {
+    :part(part) => part.label
+    :hook(pulley) => "Hook {pulley.number}"
+    :nail => "Beam"
+  }
+}
+
+pub fn spot(spot: Spot) -> Text {
+  match spot {
+    :knot(at) => "Tie to {knot(at)}"
+    :wheel(pulley) => "Pass under Wheel {pulley.number}"
+  }
+}
+
+pub fn cord(cord: Cord) -> Text {
+  ([knot(cord.from)] + cord.wheels.map(pulley => "Wheel {pulley.number}") + [knot(cord.to)]).join(
+    " – "
+  )
+}
+
+pub fn refusal(refusal: Refusal) -> Text {
+  match refusal {
+    :out_of_cord => "All {max_cords} cords are in use. Cut one first."
+    :starts_at_wheel => "A cord can't be tied to a wheel. Start at an eyelet, a hook or the beam."
+    :wheel_is_taken => "That wheel already has a cord under it."
+  }
+}

@@ -1,0 +1,69 @@
+// Building on the pegboard: the cord in hand, and the changes that can be undone.
+import extra/undo
+import ./animation
+import ./game
+import ./pulling
+import ./rules/pegboard { LooseCord, Pegboard, Refusal, Spot }
+
+pub var in_hand: LooseCord? = none
+pub var refusal: Refusal? = none
+pub var history = undo.History<Pegboard>.new()
+
+// When another tab builds, an undo would erase its work, and a pull would be of the old cords.
+task follow_other_tabs {
+  restart on game.outside_changes
+
+  @history.clear()
+  if game.step == :rebuild { settle() }
+}
+
+pub fn touch(spot: Spot) {
+  settle()
+  match game.progress.board.step(@in_hand, spot) {
+    :holding(loose) => @in_hand = loose
+    :dropped => @in_hand = none
+    :tied(board) => change(board)
+    :refused(reason) => @refusal = reason
+  }
+}
+
+pub fn put_down() {
+  @in_hand = none
+  @refusal = none
+}
+
+pub fn cut(cord_index: Int) { change(game.progress.board.without(cord_index)) }
+pub fn clear() { change(Pegboard()) }
+
+pub fn undo() {
+  var board = copy game.progress.board
+  if @history.undo(edit board) { show(board) }
+}
+
+pub fn redo() {
+  var board = copy game.progress.board
+  if @history.redo(edit board) { show(board) }
+}
+
+pub fn reset() {
+  put_down()
+  @history.clear()
+}
+
+fn change(board: Pegboard) {
+  @history.record(game.progress.board)
+  show(board)
+}
+
+fn show(board: Pegboard) {
+  game.set_board(board)
+  put_down()
+  settle()
+}
+
+// Cords are tied with everything at rest.
+fn settle() {
+  @refusal = none
+  pulling.let_go()
+  animation.rewind()
+}

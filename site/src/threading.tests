@@ -1,0 +1,115 @@
+import test_tabs { BrowserTab, css, open_tab, wait }
+import ./helpers { listed_cords, notebook, open_life_size, point, readings, thread }
+
+with test_tabs
+
+fn open_pegboard() -> BrowserTab {
+  tab = open_life_size()
+  tab.click("2. Rebuild")
+  tab
+}
+
+test "the pegboard obeys the player's cords, and its pulls aren't written in the notebook" {
+  tab = open_pegboard()
+  thread(tab, "A, Wheel 2, Beam; Hook 2, Ladle")
+  expect listed_cords(tab) == ["A – Wheel 2 – Beam", "Hook 2 – Ladle"]
+  tab.click("Pull A")
+  wait(2s)
+  expect readings(tab) == "↓4 0 0 0 ↑2"
+  expect tab.attribute(css("[data-pulley='2']"), "transform") == "translate(484 162.0)"
+  expect tab.attribute(css(".cord-2 .strand"), "d")
+    == "M 484.00 206.00 L 484.00 295.00 A 7.00 7.00 0 0 0 491.00 302.00"
+      + " L 768.00 302.00 A 7.00 7.00 0 0 1 775.00 309.00 L 775.00 337.00 L 775.00 350.00"
+  expect notebook(tab).is_empty()
+
+  tab.click("1. Measure")
+  expect readings(tab) == "0 0 0 0 0" and tab.count(css(".rope")) == 0
+}
+
+test "a cord can be dragged from spot to spot" {
+  tab = open_pegboard()
+  for (from, to) in [((109.0, 350.0), (324.0, 184.0)), ((324.0, 184.0), (600.0, 24.0))] {
+    point(tab, from.0, from.1)
+    tab.pointer_down()
+    point(tab, 250.0, 120.0)
+    point(tab, to.0, to.1)
+    tab.pointer_up()
+  }
+
+  expect listed_cords(tab) == ["A – Wheel 1 – Beam"] and tab.count(css(".loose")) == 0
+}
+
+test "a cord can be tied with the keyboard" {
+  tab = open_pegboard()
+  tab.press_in("Tie to B", "enter")
+  tab.press_in("Tie to Door", "space")
+  expect listed_cords(tab) == ["B – Door"]
+}
+
+test "a half-tied cord is dropped by Escape, by its button, or by leaving the pegboard" {
+  tab = open_pegboard()
+  for way in 0..3 {
+    thread(tab, "A, Wheel 1")
+    expect tab.count(css(".loose")) == 1
+    match way {
+      0 => tab.press("escape")
+      1 => tab.click("Drop this cord")
+      else => {
+        tab.click("1. Measure")
+        tab.click("2. Rebuild")
+      }
+    }
+
+    expect tab.count(css(".loose")) == 0 and listed_cords(tab).is_empty()
+  }
+}
+
+test "mistakes are explained, and change nothing" {
+  tab = open_pegboard()
+  thread(tab, "Wheel 1")
+  expect tab.is_visible("A cord can't be tied to a wheel. Start at an eyelet, a hook or the beam.")
+  thread(tab, "A, Wheel 1, B; Door, Wheel 1")
+  expect tab.is_visible("That wheel already has a cord under it.")
+  thread(tab, "Beam; A, B; A, B; A, B; A, B; Ladle")
+  expect tab.is_visible("All 6 cords are in use. Cut one first.")
+  expect listed_cords(tab)[..2] == ["A – Wheel 1 – B", "Door – Beam"]
+}
+
+test "cuts can be undone and redone, but not into another castle" {
+  tab = open_pegboard()
+  thread(tab, "A, Door; B, Ladle; B, Teaspoon")
+  tab.click("Cut cord 2")
+  expect listed_cords(tab) == ["A – Door", "B – Teaspoon"]
+  tab.click("Cut all")
+  tab.click("Undo")
+  tab.press("ctrl+z")
+  expect listed_cords(tab) == ["A – Door", "B – Ladle", "B – Teaspoon"]
+  tab.click("Redo")
+
+  tab.click("Castle 2: Halfpint Keep")
+  tab.click("2. Rebuild")
+  expect listed_cords(tab).is_empty() and tab.is_disabled("Undo")
+  tab.reload()
+  tab.click("Castle 1: Butter Gate")
+  tab.click("2. Rebuild")
+  expect listed_cords(tab) == ["A – Door", "B – Teaspoon"]
+}
+
+test "a click on a cord cuts it" {
+  tab = open_pegboard()
+  thread(tab, "A, Door; B, Ladle")
+  point(tab, 109.0, 200.0)
+  tab.pointer_down()
+  tab.pointer_up()
+  expect listed_cords(tab) == ["B – Ladle"]
+}
+
+test "two tabs build on one pegboard without erasing each other's cords" {
+  (one, other) = (open_pegboard(), open_pegboard())
+  thread(one, "A, Door; B, Wheel 1")
+  thread(other, "Teaspoon, Wheel 1, Ladle")
+  wait(1s)
+  thread(one, "Beam")
+  expect one.is_visible("That wheel already has a cord under it.") and one.is_disabled("Undo")
+  expect listed_cords(one) == ["A – Door", "Teaspoon – Wheel 1 – Ladle"]
+}
