@@ -1,3 +1,4 @@
+import widgets/dialog
 import widgets/shortcuts { Command }
 import ./dragging
 import ./game
@@ -35,7 +36,8 @@ view Page() {
     <header><h1>"The Fridge Door Drawbridge"</h1><CastlePicker/></header>
     <main>
       <div class="frame"><Stage/></div>
-      <Panel/>
+      <Panel key={game.castle_index}/>
     </main>
+    <dialog.ConfirmDialog/>
   </div>
 }

@@ -2,7 +2,7 @@
 import storage
 import ./rules/castles { CastleIndex }
 import ./rules/pegboard { Pegboard }
-import ./rules/progress { Campaign }
+import ./rules/progress { Campaign, Verdict }
 import ./rules/tackle { Pull }
 
 pub table Step | label: Str {
@@ -42,4 +42,14 @@ pub fn note(pull: Pull) {
 pub fn set_board(board: Pegboard) {
   index = @castle_index
   @saved.change(it => it.in_castle(index).board = board)
+}
+
+pub fn submit() -> Verdict {
+  index = @castle_index
+  @saved.change(it => it.in_castle(index).submit(castles.all[index]))
+}
+
+pub fn peek() {
+  index = @castle_index
+  @saved.change(it => it.in_castle(index).peek())
 }

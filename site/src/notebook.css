@@ -15,3 +15,6 @@ small { font: 0.8rem var(--font-sans); color: var(--muted-foreground) }
 .pulled-a { background: var(--handle-a) }
 .pulled-b { background: var(--handle-b) }
 .pulled-c { background: var(--handle-c) }
+
+.yours { display: block; font-size: 0.8rem; font-weight: 700; color: light-dark(#c4200f, #ff9184) }
+.score.agrees { color: light-dark(#226b3f, #7fd6a0); font-weight: 700 }

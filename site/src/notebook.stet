@@ -8,8 +8,8 @@ import ./rules/rigging { Cord, Part }
 import ./rules/tackle { Pull, Tackle }
 import ./rules/wording
 
-// The readings are indexed by part.
-data Line { position: Int, castle: List<Text> }
+// The results are indexed by part.
+data Line { position: Int, castle: List<Text>, shown: List<Text> }
 Line is fields.Fields
 
 fn results(cords: [Cord], pull: Pull) -> List<Text> {
@@ -32,10 +32,12 @@ fn heading(part: Part) -> Str {
 }
 
 pub view Notebook() {
+  live is_comparing = game.step == :rebuild and not game.cords.is_empty()
   live pulls = game.progress.notebook
   live lines = List.filled_by(@pulls.size, position => Line {
     position,
     castle: results(game.castle.cords, @pulls[position]),
+    shown: results(game.cords, @pulls[position]),
   })
 
   live columns = game.parts.map(
@@ -51,7 +53,14 @@ pub view Notebook() {
   live table = data_table.table(@lines, line => "{line.position}", @columns, is_paged: false)
 
   <section class="notebook">
-    <h2>"Notebook" <small>"Distances are in notches"</small></h2>
+    <h2>
+      "Notebook"
+      if @is_comparing and not @pulls.is_empty() {
+        <Score/>
+      } else {
+        <small>"Distances are in notches"</small>
+      }
+    </h2>
     <data_table.Table
       table={@table}
       label="Notebook"
@@ -61,10 +70,25 @@ pub view Notebook() {
       view cell(line, field) {
         if Part.from_name(field) is some(part) and @pulls.get(line.position) is some(pull) {
           <Cell part={part} pull={pull} reading={line.castle[part.index()]}/>
+          if @is_comparing and line.shown[part.index()] != line.castle[part.index()] {
+            <span class="yours">
+              <span class="sr-only">"Yours: "</span>{line.shown[part.index()]}
+            </span>
+          }
         }
       }
     </data_table.Table>
   </section>
+}
+
+view Score() {
+  live total = game.progress.notebook.size
+  live wrong = game.progress.disagreements(game.castle)
+
+  <small class="score" class.agrees={@wrong == 0}>
+    "Your pegboard fits {@total - @wrong} of {@total}"
+    if @wrong > 0 { ". Its figures are in red." }
+  </small>
 }
 
 view Cell(part: Part, pull: Pull, reading: Str) {

@@ -1,4 +1,6 @@
 // Everything beside the picture.
+import icons { Icon }
+import widgets/dialog
 import widgets/tabs
 import ./controls { PullControls }
 import ./game { Step }
@@ -7,9 +9,21 @@ import ./notebook { Notebook }
 import ./rebuild_panel { RebuildPanel }
 
 pub view Panel() {
+  var shows_hint = false
+
   <div class="panel">
     <section class="task">
-      <h2>{game.castle.name}</h2>
+      <header>
+        <h2>{game.castle.name}</h2>
+        <button
+          class="ghost small"
+          aria-expanded={@shows_hint}
+          on.click={@shows_hint = not @shows_hint}
+        >
+          <Icon name={icons.lightbulb}/>"Hint"
+        </button>
+      </header>
+      if @shows_hint { <Hint on.done={@shows_hint = false}/> }
       <tabs.Tabs
         id="steps"
         aria-label="Steps"
@@ -31,4 +45,27 @@ pub view Panel() {
     <PullControls/>
     <Notebook/>
   </div>
+}
+
+view Hint(on.done) {
+  action ask_to_peek() {
+    skip if running
+
+    if await dialog.confirm(
+      "Peek behind the cereal box?",
+      detail: "You'll see the answer, and the mice will keep one of their three cheeses.",
+      accept: "Peek",
+    ) {
+      navigation.go_to_step(:measure)
+      game.peek()
+      await on.done()
+    }
+  }
+
+  <p class="hint">
+    "{game.castle.hint} "
+    if not game.progress.is_box_open() {
+      <button class="link" on.click={ask_to_peek()}>"Peek behind the box"</button>
+    }
+  </p>
 }

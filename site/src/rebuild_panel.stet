@@ -6,14 +6,26 @@ import ./threading
 
 live advice: Text = if threading.refusal is some(reason) {
   wording.refusal(reason)
+} else if threading.verdict is some(verdict) {
+  wording.verdict(verdict)
 } else if threading.in_hand is some(loose) {
   "Tied to {wording.knot(loose.from)}. Pass it under any wheels, then tie it off at an eyelet, a hook or the beam."
 } else {
   "Build a rigging that behaves like the castle's. To start a cord, click an eyelet, a hook or the beam."
 }
 
+live is_refused = threading.refusal is not none
+  or threading.verdict is some(:contradicts_notebook | :shown_wrong(_))
+
 pub view RebuildPanel() {
-  <p class="advice" class.refused={threading.refusal is not none} role="status">{@advice}</p>
+  <p
+    class="advice"
+    class.refused={@is_refused}
+    class.accepted={threading.verdict == :accepted}
+    role="status"
+  >
+    {@advice}
+  </p>
   <ul aria-label="Your cords" tabindex="-1">
     for index, cord in game.cords key index {
       <li class="cord-{index + 1}">
@@ -55,5 +67,8 @@ pub view RebuildPanel() {
     } else {
       <button on.click={threading.put_down()}>"Drop this cord"</button>
     }
+    <button class="primary end" disabled={game.cords.is_empty()} on.click={threading.submit()}>
+      "Check my rigging"
+    </button>
   </div>
 }

@@ -10,6 +10,12 @@
   touch-action: pinch-zoom;
 }
 
+.lifted { translate: 0 -390px }
+
+@media (prefers-reduced-motion: no-preference) {
+  .lid { transition: translate 1.1s cubic-bezier(0.6, -0.15, 0.4, 1) 0.2s }
+}
+
 .can-cut :global(.rope:hover) { cursor: pointer; opacity: 0.55 }
 .grip { cursor: grab }
 .grip:active { cursor: grabbing }

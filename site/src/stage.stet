@@ -42,12 +42,24 @@ pub view Stage() {
     if @is_pegboard {
       <PlayersRigging/>
     } else {
-      <CerealBox pulley_count={game.castle.pulley_count()}/>
+      <MicesRigging key={game.castle_index}/>
     }
     if pulling.jammed_handle is some(handle) {
       <JamSign key={pulling.pull_count} x={@scene.x_of(handle)}/>
     }
   </svg>
+}
+
+// Nothing that's hidden is drawn until the box is opened.
+view MicesRigging() {
+  live pulley_count = game.castle.pulley_count()
+
+  if game.progress.is_box_open() {
+    <Ropes scene={@scene} cords={game.cords} pulleys={Pulley.all[..@pulley_count]}/>
+  }
+  <g class="lid" class.lifted={game.progress.is_box_open()}>
+    <CerealBox pulley_count={@pulley_count}/>
+  </g>
 }
 
 view PlayersRigging() {

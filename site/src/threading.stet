@@ -4,9 +4,11 @@ import ./animation
 import ./game
 import ./pulling
 import ./rules/pegboard { LooseCord, Pegboard, Refusal, Spot }
+import ./rules/progress { Verdict }
 
 pub var in_hand: LooseCord? = none
 pub var refusal: Refusal? = none
+pub var verdict: Verdict? = none
 pub var history = undo.History<Pegboard>.new()
 
 // When another tab builds, an undo would erase its work, and a pull would be of the old cords.
@@ -30,6 +32,12 @@ pub fn touch(spot: Spot) {
 pub fn put_down() {
   @in_hand = none
   @refusal = none
+  @verdict = none
+}
+
+pub fn submit() {
+  put_down()
+  @verdict = game.submit()
 }
 
 pub fn cut(cord_index: Int) { change(game.progress.board.without(cord_index)) }
@@ -63,6 +71,7 @@ fn show(board: Pegboard) {
 
 // Cords are tied with everything at rest.
 fn settle() {
+  @verdict = none
   @refusal = none
   pulling.let_go()
   animation.rewind()

@@ -1,14 +1,19 @@
 // What the player has done so far, which is kept between visits.
 import json { Json }
-import ./castles { CastleIndex }
+import ./castles { Castle, CastleIndex }
+import ./matching { have_same_relationships }
 import ./pegboard { Pegboard }
-import ./tackle { Pull }
+import ./tackle { Pull, Tackle }
 
 // The progress in one castle.
 pub type Progress {
   // The newest pull is first. Its results aren't kept, since they follow from the castle.
   pub readonly notebook: List<Pull> = [],
   pub board: Pegboard = Pegboard(),
+  pub readonly is_accepted: Bool = false,
+  pub readonly has_peeked: Bool = false,
+  // Whether the mice have had to find a pull that shows a mistake.
+  pub readonly was_corrected: Bool = false,
 }
 
 pub Progress is Json
@@ -21,12 +26,47 @@ pub fn is_same_experiment(one: Pull, other: Pull) -> Bool {
 }
 
 pub fn Progress.note(edit self, pull: Pull) {
+  claim identical(self, Progress { ..old self, notebook: @notebook })
   claim @notebook.first() == pull
   claim every earlier in old @notebook { @notebook.any(kept => is_same_experiment(kept, earlier)) }
 
   @notebook.retain(earlier => not is_same_experiment(earlier, pull))
   @notebook.insert(0, pull)
 }
+
+// Counts the notebook's pulls that have a different result on the pegboard.
+pub fn Progress.disagreements(self, castle: Castle) -> Int {
+  @notebook.count(pull => not matching.agree_on(pull, castle.cords, @board.cords))
+}
+
+pub type Verdict = accepted | contradicts_notebook | shown_wrong(Pull)
+
+// Judges the pegboard. If it's wrong and the notebook doesn't show that yet, the mice add a pull
+// that does.
+pub fn Progress.submit(edit self, castle: Castle) -> Verdict {
+  claim (result == :accepted) == have_same_relationships(castle.cords, old @board.cords)
+  claim @is_accepted == (old @is_accepted or result == :accepted)
+  claim identical(@board, old @board)
+
+  if matching.is_match(castle.cords, @board.cords) {
+    @is_accepted = true
+    return :accepted
+  }
+
+  if @disagreements(castle) > 0 { return :contradicts_notebook }
+  telling = matching.telling_pull(castle.parts(), castle.cords, @board.cords)
+    else panic("a castle's pulls settle all of its relationships")
+  pull = Tackle(castle.cords).shortened(Pull { ..telling, notches: 4 })
+  @note(pull)
+  if not @is_accepted { @was_corrected = true }
+  :shown_wrong(pull)
+}
+
+pub fn Progress.peek(edit self) {
+  if not @is_accepted { @has_peeked = true }
+}
+
+pub fn Progress.is_box_open(self) -> Bool { @is_accepted or @has_peeked }
 
 pub data Campaign { last_played: CastleIndex = 0, castles: Map<CastleIndex, Progress> = Map() }
 pub Campaign is Json

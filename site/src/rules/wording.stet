@@ -1,5 +1,6 @@
 // Puts pulls, cords and spots into words.
 import ./pegboard { Refusal, Spot, max_cords }
+import ./progress { Verdict }
 import ./rigging { Cord, Knot }
 import ./tackle { Pull }
 
@@ -39,5 +40,15 @@ pub fn refusal(refusal: Refusal) -> Text {
     :out_of_cord => "All {max_cords} cords are in use. Cut one first."
     :starts_at_wheel => "A cord can't be tied to a wheel. Start at an eyelet, a hook or the beam."
     :wheel_is_taken => "That wheel already has a cord under it."
+  }
+}
+
+pub fn verdict(verdict: Verdict) -> Text {
+  match verdict {
+    :accepted => "The mice approve! Your rigging has just the same relationships as theirs."
+    :contradicts_notebook =>
+      "Not yet. The red figures in the notebook show where your pegboard moves differently."
+    :shown_wrong(telling) =>
+      "Not yet. Nothing in your notebook showed why, so the mice added a line: {pull(telling)}."
   }
 }

@@ -15,7 +15,11 @@ pub view Ropes(scene: Layout, cords: List<Cord>, pulleys: List<Pulley>, on.pick:
   }
   for index, cord in cords key index {
     route = @laid.get(index) else continue
-    <g class="rope cord-{index + 1}" on.click={if not event.touch { on.pick(index) }}>
+    <g
+      class="rope cord-{index + 1}"
+      role="presentation"
+      on.click={if not event.touch { on.pick(index) }}
+    >
       <Rope route={route} fed={paid_out(scene, cord.from)}/>
     </g>
   }

@@ -83,8 +83,8 @@ fn Router.ties_at(self, knot: Knot) -> List<(Int, Bool)> {
 fn Router.join(edit self, from: Anchor, to: Anchor) -> Route {
   match (from, to) {
     (:rising(x, corners), :rising(to_x, to_corners)) =>
-      corners + @cross(high_lanes, x, to_x) + to_corners.reversed()
-    (:rising(x, corners), :nailed) => corners + [nail_at(x)]
+      copy corners + @cross(high_lanes, x, to_x) + to_corners.reversed()
+    (:rising(x, corners), :nailed) => copy corners + [nail_at(x)]
     (:hanging(at, _), :hanging(to_at, _)) =>
       [Corner { at }] + @cross(low_lanes, at.x, to_at.x) + [Corner { at: to_at }]
     (:hanging(at, _), :rising(x, corners)) if corners[0].bend == :plain =>
