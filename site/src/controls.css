@@ -2,7 +2,7 @@
 .row { --gap: 0.5rem; justify-content: space-between }
 .segmented button { padding-inline: 0.65rem; min-width: 2rem }
 .pull { flex: 1; color: white; border: 0; font-weight: 700; min-height: 2.5rem }
-.pull:hover { filter: brightness(1.1) }
+.pull:enabled:hover { filter: brightness(1.1) }
 .pull-a { background: var(--handle-a) }
 .pull-b { background: var(--handle-b) }
 .pull-c { background: var(--handle-c) }

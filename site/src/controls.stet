@@ -36,7 +36,7 @@ pub view PullControls() {
     </div>
     <div class="row">
       for handle in game.parts.filter(part => part.has_handle()) {
-        <button class="pull pull-{handle.name}" on.click={pull(handle)}>
+        <button class="pull pull-{handle.name}" disabled={pulling.is_over} on.click={pull(handle)}>
           "{if @is_letting_out { "Let out" } else { "Pull" }} {handle.label}"
         </button>
       }

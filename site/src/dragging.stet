@@ -18,7 +18,7 @@ data Drag {
 var drag: Drag? = none
 
 pub fn grab(handle: Part, event: PointerEvent) {
-  if event.button != 0 or @drag is not none { return }
+  if event.button != 0 or @drag is not none or pulling.is_over { return }
   head_start = pulling.tackle.drop_of(handle).to_float() - pulling.start.drop_of(handle).to_float()
   @drag = Drag { handle, pointer_id: event.id, start_y: event.client_y, head_start }
 }
@@ -34,6 +34,9 @@ pub fn follow(event: PointerEvent) {
   if notches == held.notches { return }
   @drag = Drag { ..held, notches }
   pulling.show_preview(held.handle, notches)
+
+  // The milk doesn't wait for the handle to be let go.
+  if pulling.is_tipping { release(event) }
 }
 
 // A tap makes the same pull as the handle's button.

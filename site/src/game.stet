@@ -1,6 +1,7 @@
 // Which castle is being played, and the progress that's saved.
 import storage
 import ./rules/castles { CastleIndex }
+import ./rules/delivery { Delivery }
 import ./rules/pegboard { Pegboard }
 import ./rules/progress { Campaign, Verdict }
 import ./rules/tackle { Pull }
@@ -8,6 +9,7 @@ import ./rules/tackle { Pull }
 pub table Step | label: Str {
   measure      | "1. Measure"
   rebuild      | "2. Rebuild"
+  deliver      | "3. Lower the door"
 }
 
 // How many times another tab has saved.
@@ -52,4 +54,14 @@ pub fn submit() -> Verdict {
 pub fn peek() {
   index = @castle_index
   @saved.change(it => it.in_castle(index).peek())
+}
+
+pub fn record(delivery: Delivery) {
+  index = @castle_index
+  @saved.change(it => it.in_castle(index).record(delivery))
+}
+
+pub fn start_afresh() {
+  index = @castle_index
+  @saved.change(it => it.in_castle(index).start_afresh())
 }

@@ -33,3 +33,10 @@ pub fn thread(tab: BrowserTab, cords: Str) {
 pub fn listed_cords(tab: BrowserTab) -> List<Text> {
   tab.texts(css("[aria-label='Your cords'] span"))
 }
+
+// Makes a pull with the buttons. A negative distance lets the cord out.
+pub fn haul(tab: BrowserTab, handle: Str, notches: Int) {
+  tab.click(if notches < 0 { "↑ Up" } else { "↓ Down" })
+  tab.click(notches.abs().with_noun("notch", "notches"))
+  tab.click(if notches < 0 { "Let out {handle}" } else { "Pull {handle}" })
+}

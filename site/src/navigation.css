@@ -19,6 +19,11 @@ nav button:hover { background: light-dark(#e0cfa8, #54453b) }
 nav button:focus-visible { outline-offset: -4px; outline-color: currentColor }
 nav button[aria-current="true"] { background: var(--primary); color: var(--primary-foreground) }
 
+/* A window is lit for each cheese that's been won. */
+.windows { display: flex; gap: 2px; margin-top: 2px }
+i { width: 7px; height: 9px; border-radius: 4px 4px 0 0; background: rgb(0 0 0 / 0.2) }
+i.lit { background: #ffc21f; box-shadow: inset 0 0 0 1px #8a5a12 }
+
 @media (width < 900px) {
   nav { flex: 1 0 100%; order: 1; margin-bottom: 0.6rem }
   nav button { flex: 1; width: auto; min-width: 0 }

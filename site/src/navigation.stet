@@ -1,4 +1,5 @@
 // Moving between castles and steps. Whatever was in hand is put down on the way.
+import widgets/dialog
 import ./animation
 import ./dragging
 import ./game { Step }
@@ -22,16 +23,34 @@ pub fn go_to_step(step: Step) {
   animation.rewind()
 }
 
+pub action ask_to_replay() {
+  skip if running
+
+  if await dialog.confirm(
+    "Play this castle again?",
+    detail: "Its notebook and pegboard will be cleared. You keep your cheese.",
+    accept: "Start afresh",
+  ) {
+    game.start_afresh()
+    go_to_castle(game.castle_index)
+  }
+}
+
 pub view CastlePicker() {
   <nav aria-label="Castles">
     for index, castle in castles.all key index {
+      cheeses = game.campaign.progress(index).cheeses
       <button
         class="plain"
         aria-label="Castle {index + 1}: {castle.name}"
+        title="{castle.name}, with {cheeses} of 3 cheeses"
         aria-current={index == game.castle_index}
         on.click={go_to_castle(index)}
       >
         "{index + 1}"
+        <span class="windows">
+          for window in 1..=3 { <i class.lit={window <= cheeses}></i> }
+        </span>
       </button>
     }
   </nav>

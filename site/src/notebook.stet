@@ -92,11 +92,13 @@ view Score() {
 }
 
 view Cell(part: Part, pull: Pull, reading: Str) {
+  live verb = if game.step == :deliver { "Set the clamps for" } else { "Repeat" }
+
   if part == pull.handle {
     <button
       class="plain pulled pulled-{part.name}"
-      aria-label="Repeat: {wording.pull(pull)}"
-      title="Repeat this pull"
+      aria-label="{@verb}: {wording.pull(pull)}"
+      title="{@verb} this pull"
       on.click={repeat(pull)}
     >
       {reading}

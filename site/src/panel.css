@@ -3,7 +3,7 @@
 .hint { margin: 0.4rem 0 0.2rem; padding: 0.5rem 0.7rem; border-radius: 8px; background: light-dark(#fff3c9, #463a1c) }
 header { display: flex; align-items: center; justify-content: space-between }
 h2 { margin: 0; font-size: 1.25rem }
-.task :global([role="tab"]) { flex: 1; justify-content: center }
+.task :global([role="tab"]) { flex: 1 1 auto; justify-content: center }
 .step { display: grid; gap: 0.6rem; padding: 0.7rem 0 0 }
 .step :global(p) { margin: 0 }
 

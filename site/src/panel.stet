@@ -3,6 +3,7 @@ import icons { Icon }
 import widgets/dialog
 import widgets/tabs
 import ./controls { PullControls }
+import ./deliver_panel { DeliverPanel }
 import ./game { Step }
 import ./navigation
 import ./notebook { Notebook }
@@ -29,16 +30,21 @@ pub view Panel() {
         aria-label="Steps"
         items={Step.all}
         selected={game.step}
+        disabled={if game.progress.is_accepted { [] } else { [Int(Step.deliver)] }}
         on.select={navigation.go_to_step(value)}
       >
         view label(step) { {step.label} }
       </tabs.Tabs>
       <tabs.Panel id="steps" class="step">
         match game.step {
+          :measure if game.progress.is_box_open() => <p>
+            "The box is open. Pull the cords to see the mice's tackle at work."
+          </p>
           :measure => <p>
             "The mice have hidden their tackle behind the cereal box. Pull a cord, clamp others with the pegs, and see how far everything moves."
           </p>
           :rebuild => <RebuildPanel/>
+          :deliver => <DeliverPanel/>
         }
       </tabs.Panel>
     </section>

@@ -1,6 +1,7 @@
 // The clamps and the pulls, and where they've left everything.
 import ./game
 import ./rules/attempt { Attempt }
+import ./rules/delivery { Delivery, is_level }
 import ./rules/rigging { Part }
 import ./rules/tackle { Notches, Pull, Tackle }
 
@@ -17,10 +18,16 @@ var preview: Attempt? = none
 
 pub live attempt = @preview else @latest
 
-// Each pull is made from rest.
-pub live start = Tackle(game.cords)
+pub var delivery = new_delivery()
+
+live is_delivering = game.step == :deliver
+pub live is_over = @is_delivering and (@delivery.is_spilled or @delivery.is_done())
+
+// The pulls of a delivery add up, and any other is made from rest.
+pub live start = if @is_delivering { @delivery.tackle } else { Tackle(game.cords) }
 pub live tackle = @attempt?.after else @start
 
+pub live is_tipping = @is_delivering and not is_level(@tackle)
 pub live jammed_handle = if @attempt?.outcome == :jammed { @attempt?.pull.handle } else { none }
 
 pub fn toggle_clamp(part: Part) {
@@ -33,6 +40,7 @@ fn attempt_of(handle: Part, notches: Notches) -> Attempt {
 }
 
 pub fn pull(handle: Part, notches: Notches) {
+  if @is_over { return }
   @preview = none
   @latest = none
   if notches == 0 { return }
@@ -40,21 +48,36 @@ pub fn pull(handle: Part, notches: Notches) {
   made = attempt_of(handle, notches)
   @latest = made
   @pull_count += 1
-  if game.step == :measure { game.note(made.pull) }
+  match game.step {
+    :measure => game.note(made.pull)
+    :rebuild => {}
+    :deliver => {
+      _ = @delivery.pull(made.pull)
+      game.record(@delivery)
+    }
+  }
 }
 
-// Makes a pull from the notebook, which keeps its place there.
+// Makes a pull from the notebook, which keeps its place there. With milk at stake, it only sets the
+// clamps.
 pub fn repeat(pull: Pull) {
   @clamps = pull.clamps
-  @latest = Attempt(@start, pull)
+  @latest = if @is_delivering { none } else { Attempt(@start, pull) }
   @pull_count += 1
 }
 
+fn new_delivery() -> Delivery { Delivery(game.castle.cords, game.castle.shelf) }
+
 pub fn let_go() { @latest = none }
+
+pub fn restart_delivery() {
+  @delivery = new_delivery()
+  let_go()
+}
 
 pub fn reset() {
   @clamps = []
-  let_go()
+  restart_delivery()
 }
 
 pub fn show_preview(handle: Part, notches: Notches) { @preview = attempt_of(handle, notches) }

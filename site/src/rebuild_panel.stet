@@ -1,6 +1,7 @@
 // What's beside the picture while the player works on the pegboard.
 import icons { Icon }
 import ./game
+import ./navigation
 import ./rules/wording
 import ./threading
 
@@ -16,6 +17,10 @@ live advice: Text = if threading.refusal is some(reason) {
 
 live is_refused = threading.refusal is not none
   or threading.verdict is some(:contradicts_notebook | :shown_wrong(_))
+
+fn go_on() {
+  if threading.verdict == :accepted { navigation.go_to_step(:deliver) } else { threading.submit() }
+}
 
 pub view RebuildPanel() {
   <p
@@ -67,8 +72,8 @@ pub view RebuildPanel() {
     } else {
       <button on.click={threading.put_down()}>"Drop this cord"</button>
     }
-    <button class="primary end" disabled={game.cords.is_empty()} on.click={threading.submit()}>
-      "Check my rigging"
+    <button class="primary end" disabled={game.cords.is_empty()} on.click={go_on()}>
+      if threading.verdict == :accepted { "Open the box" } else { "Check my rigging" }
     </button>
   </div>
 }

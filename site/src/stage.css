@@ -2,6 +2,7 @@
   --ink: #33282a;
   --twine: #8a6a43;
   --pointer: #c92f22;
+  --goal: #3f9d62;
   --ruler: #fff3c9;
   --ruler-edge: #c2a75f;
   display: block;
@@ -13,8 +14,10 @@
 .lifted { translate: 0 -390px }
 
 @media (prefers-reduced-motion: no-preference) {
-  .lid { transition: translate 1.1s cubic-bezier(0.6, -0.15, 0.4, 1) 0.2s }
+  .lifted { animation: lift 1.1s 0.15s backwards cubic-bezier(0.6, -0.15, 0.4, 1) }
 }
+
+@keyframes lift { from { translate: 0 0 } }
 
 .can-cut :global(.rope:hover) { cursor: pointer; opacity: 0.55 }
 .grip { cursor: grab }

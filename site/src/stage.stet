@@ -4,6 +4,7 @@ import ./dragging
 import ./game
 import ./pulling
 import ./rules/rigging { Part, Pulley }
+import ./scene/bucket { Bucket, Shelf }
 import ./scene/cereal_box { CerealBox }
 import ./scene/fridge { Fridge }
 import ./scene/hanging { Clamp, Handle, JamSign, Ruler, Spoon, Tail }
@@ -16,6 +17,7 @@ import ./threading
 live scene = Layout { parts: game.parts, pose: animation.pose }
 
 live is_pegboard = game.step == :rebuild
+live is_delivering = game.step == :deliver
 
 pub view Stage() {
   <svg
@@ -35,9 +37,22 @@ pub view Stage() {
     on.pointerleave={spots.leave()}
   >
     if @is_pegboard { <Workshop/> } else { <Kitchen/> }
-    <Fridge drop={@scene.drop_of(:door)} is_celebrating={false}/>
+    <Fridge
+      drop={@scene.drop_of(:door)}
+      is_celebrating={@is_delivering and pulling.delivery.is_done()}
+    />
+    if @is_delivering {
+      <Shelf
+        scene={@scene}
+        drop={pulling.delivery.shelf}
+        is_reached={pulling.delivery.is_at_shelf()}
+      />
+    }
     for part in game.parts {
       <g transform="translate({@scene.x_of(part)} 0)"><Column part={part}/></g>
+    }
+    if @is_delivering {
+      <Bucket scene={@scene} is_spilled={pulling.delivery.is_spilled}/>
     }
     if @is_pegboard {
       <PlayersRigging/>

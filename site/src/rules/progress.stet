@@ -1,9 +1,18 @@
 // What the player has done so far, which is kept between visits.
 import json { Json }
-import ./castles { Castle, CastleIndex }
+import ./castles { Castle, CastleIndex, castle_count }
+import ./delivery { Delivery }
 import ./matching { have_same_relationships }
 import ./pegboard { Pegboard }
 import ./tackle { Pull, Tackle }
+
+pub table Cheese | label: Str {
+  delivered      | "Milk delivered"
+  unaided        | "No help from the mice"
+  dry            | "Not a drop spilled"
+}
+
+pub type CheeseCount = Int where 0 <= it <= 3
 
 // The progress in one castle.
 pub type Progress {
@@ -14,6 +23,9 @@ pub type Progress {
   pub readonly has_peeked: Bool = false,
   // Whether the mice have had to find a pull that shows a mistake.
   pub readonly was_corrected: Bool = false,
+  pub readonly has_spilled: Bool = false,
+  // The most cheeses that any visit has won here.
+  pub readonly cheeses: CheeseCount = 0,
 }
 
 pub Progress is Json
@@ -68,6 +80,28 @@ pub fn Progress.peek(edit self) {
 
 pub fn Progress.is_box_open(self) -> Bool { @is_accepted or @has_peeked }
 
+// Whether a delivery that's finished now wins this cheese.
+pub fn Progress.has_earned(self, cheese: Cheese) -> Bool {
+  match cheese {
+    :delivered => true
+    :unaided => not @has_peeked and not @was_corrected
+    :dry => not @has_spilled
+  }
+}
+
+pub fn Progress.record(edit self, delivery: Delivery) {
+  claim @cheeses >= old @cheeses
+  claim if @cheeses != old @cheeses { @is_accepted and delivery.is_done() }
+
+  if delivery.is_spilled { @has_spilled = true }
+  if @is_accepted and delivery.is_done() {
+    @cheeses = max(@cheeses, Cheese.all.count(cheese => @has_earned(cheese)))
+  }
+}
+
+// Closes the box and clears the notebook and the pegboard. Cheese that's been won is kept.
+pub fn Progress.start_afresh(edit self) { self = Progress { cheeses: @cheeses } }
+
 pub data Campaign { last_played: CastleIndex = 0, castles: Map<CastleIndex, Progress> = Map() }
 pub Campaign is Json
 
@@ -77,4 +111,10 @@ pub fn Campaign.progress(self, index: CastleIndex) -> Progress {
 
 pub fn Campaign.in_castle(edit self, index: CastleIndex) -> edit Progress {
   @castles.get_or_insert(index, Progress())
+}
+
+pub fn Campaign.cheese_count(self) -> Int { @castles.values().sum(progress => progress.cheeses) }
+
+pub fn Campaign.is_complete(self) -> Bool {
+  @castles.count((_, progress) => progress.cheeses > 0) == castle_count
 }

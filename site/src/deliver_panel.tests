@@ -1,0 +1,109 @@
+import test_tabs { BrowserTab, css, wait }
+import ./helpers { haul, notebook, open_life_size, point, readings, status, thread }
+
+with test_tabs
+
+fn rig_and_open(tab: BrowserTab, cords: Str) {
+  tab.click("2. Rebuild")
+  thread(tab, cords)
+  tab.click("Check my rigging")
+  tab.click("Open the box")
+}
+
+fn open_tipsy_turret() -> BrowserTab {
+  tab = open_life_size()
+  tab.click("Castle 6: Tipsy Turret")
+  rig_and_open(tab, "A, Door; A, Wheel 1, Beam; Hook 1, Teaspoon; A, Wheel 2, B; Hook 2, Ladle")
+  tab
+}
+
+fn cheeses_won(tab: BrowserTab) -> List<Text> { tab.texts(css(".cheeses li:not(.missed)")) }
+
+test "a castle is played from start to finish" {
+  tab = open_life_size()
+  expect tab.is_disabled("3. Lower the door")
+  rig_and_open(tab, "A, Door; B, Teaspoon; B, Ladle")
+  expect tab.texts(css(".outcome li"))
+    == ["Lower the door to ↓6", "Bring the milk to its shelf, at ↑4"]
+
+  haul(tab, "A", -4)
+  haul(tab, "B", 4)
+  expect readings(tab) == "↑4 ↓4 ↓4 ↑4 ↑4"
+  expect tab.texts(css(".met")) == ["Bring the milk to its shelf, at ↑4 (done)"]
+  wait(2s)
+  expect tab.attribute(css(".yoke"), "transform") == "translate(731 510.0) rotate(0.0)"
+  expect tab.attribute(css(".shelf"), "transform") == "translate(731 510)"
+
+  haul(tab, "A", -4)
+  expect status(tab).starts_with("A went up 2 notches.") and readings(tab) == "↑6 ↓4 ↓6 ↑4 ↑4"
+  expect cheeses_won(tab) == ["Milk delivered", "No help from the mice", "Not a drop spilled"]
+  expect tab.is_disabled("Let out A") and notebook(tab).is_empty()
+
+  tab.click("Next castle")
+  expect tab.is_visible("Halfpint Keep") and tab.is_disabled("3. Lower the door")
+  tab.reload()
+  expect tab.count(css("nav button:first-child .lit")) == 3 and tab.count(css(".lit")) == 3
+}
+
+test "a tilt of a tenth of a notch spills the milk, and costs a cheese" {
+  tab = open_tipsy_turret()
+  haul(tab, "A", -1)
+  expect readings(tab) == "↑1 ↓1/5 ↓1 ↓1/2 ↓2/5"
+  expect tab.count(css(".spill")) == 1 and tab.is_disabled("Let out A")
+  tab.click(css("[data-handle=b]"))
+  expect readings(tab) == "↑1 ↓1/5 ↓1 ↓1/2 ↓2/5"
+
+  tab.click("Fetch more milk")
+  expect readings(tab) == "0 0 0 0 0" and tab.count(css(".spill")) == 0
+  tab.click("Clamp cord B")
+  haul(tab, "A", -6)
+  expect cheeses_won(tab) == ["Milk delivered", "No help from the mice"]
+}
+
+test "a drag spills the milk as soon as the bucket tips, and can't be taken back" {
+  tab = open_tipsy_turret()
+  point(tab, 109.0, 518.0)
+  tab.pointer_down()
+  point(tab, 109.0, 496.0)
+  point(tab, 109.0, 518.0)
+  tab.pointer_up()
+  expect tab.count(css(".spill")) == 1 and readings(tab) == "↑2 ↓2/5 ↓2 ↓1 ↓4/5"
+}
+
+test "a jam, a visit to the other steps, or a line of the notebook leaves a delivery where it was" {
+  tab = open_tipsy_turret()
+  tab.click("Clamp cord B")
+  haul(tab, "A", -3)
+  tab.click("Clamp the door")
+  haul(tab, "A", -3)
+  expect status(tab).starts_with("Jammed!") and readings(tab) == "↑3 0 ↓3 ↓3/2 ↓3/2"
+
+  tab.click("1. Measure")
+  tab.click("Clamp cord B")
+  haul(tab, "B", 2)
+  expect readings(tab) == "0 ↓2 0 0 ↑1"
+  tab.click("Clamp the door")
+  tab.click("3. Lower the door")
+  tab.click("Set the clamps for: pull B with the door clamped")
+  expect readings(tab) == "↑3 0 ↓3 ↓3/2 ↓3/2"
+  expect tab.attribute("Clamp the door", "aria-pressed") == "true"
+}
+
+test "a peek costs a cheese, which can be won by playing again" {
+  tab = open_life_size()
+  tab.click("Castle 5: Three Crumb Bastion")
+  tab.click("Hint")
+  tab.click("Peek behind the box")
+  tab.click("Peek")
+  answer = "A, Door; A, Wheel 1, Teaspoon; Hook 1, Teaspoon; Hook 1, Ladle"
+  rig_and_open(tab, answer)
+  haul(tab, "A", -6)
+  expect cheeses_won(tab) == ["Milk delivered", "Not a drop spilled"]
+
+  tab.click("Play this castle again")
+  tab.click("Start afresh")
+  expect tab.count(css(".rope")) == 0 and tab.count(css(".lit")) == 2
+  rig_and_open(tab, answer)
+  haul(tab, "A", -6)
+  expect tab.count(css(".lit")) == 3
+}
