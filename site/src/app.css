@@ -20,7 +20,7 @@ main {
 }
 
 @media (width < 900px) {
-  .page { padding-inline: 0.5rem }
+  .page { padding: 0.4rem 0.5rem 1rem }
   h1 { font-size: 1.2rem }
   main { grid-template-columns: minmax(0, 1fr); gap: 0.75rem }
   .frame { position: static; border-radius: 8px }

@@ -38,7 +38,7 @@ pub view DeliverPanel() {
   </div>
   <div class="row">
     if @delivery.is_done() {
-      <button class="ghost" on.click={navigation.ask_to_replay()}>"Play this castle again"</button>
+      <button on.click={navigation.ask_to_replay()}>"Play this castle again"</button>
       if game.castle_index + 1 < castle_count {
         <button class="primary end" on.click={navigation.go_to_castle(game.castle_index + 1)}>
           "Next castle"
@@ -61,7 +61,7 @@ view Goal(is_met: Bool, children: view()) {
 }
 
 view Victory() {
-  <h3>"The bridge is down, and the milk is in!"</h3>
+  <h3>"The bridge is down!"</h3>
   <ul class="cheeses">
     for cheese in Cheese.all {
       is_earned = game.progress.has_earned(cheese)

@@ -36,7 +36,7 @@ test "a castle is played from start to finish" {
 
   haul(tab, "A", -4)
   expect status(tab).starts_with("A went up 2 notches.") and readings(tab) == "↑6 ↓4 ↓6 ↑4 ↑4"
-  expect cheeses_won(tab) == ["Milk delivered", "No help from the mice", "Not a drop spilled"]
+  expect cheeses_won(tab) == ["Milk delivered", "Solved unaided", "Not a drop spilled"]
   expect tab.is_disabled("Let out A") and notebook(tab).is_empty()
 
   tab.click("Next castle")
@@ -57,7 +57,7 @@ test "a tilt of a tenth of a notch spills the milk, and costs a cheese" {
   expect readings(tab) == "0 0 0 0 0" and tab.count(css(".spill")) == 0
   tab.click("Clamp cord B")
   haul(tab, "A", -6)
-  expect cheeses_won(tab) == ["Milk delivered", "No help from the mice"]
+  expect cheeses_won(tab) == ["Milk delivered", "Solved unaided"]
 }
 
 test "a drag spills the milk as soon as the bucket tips, and can't be taken back" {

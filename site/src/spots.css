@@ -6,7 +6,7 @@
 .open:hover .halo { fill: rgb(255 255 255 / 0.35); stroke-dasharray: none }
 .spot:focus-visible .halo { stroke: var(--ink); stroke-width: 3.5; stroke-dasharray: none }
 text { font: 13px var(--font-sans); fill: #f8ead2; text-anchor: middle }
-.legend { font: italic 15px var(--font-heading); fill: #4a3428; text-anchor: start }
+.legend { font: italic 15px var(--font-heading); fill: #4a3428 }
 
 .loose { pointer-events: none }
 .loose path { fill: none; stroke: var(--cord, white); stroke-width: 5; stroke-linecap: round }

@@ -67,10 +67,13 @@ fn press(spot: Spot, event: PointerEvent) {
 
 pub view Spots(scene: Layout) {
   live last_wheel = scene.wheel(:third)
+  live is_last_spare = not game.cords.any(cord => cord.touches(:third))
 
   if threading.in_hand is some(loose) { <Loose scene={scene} loose={loose}/> }
-  <text class="legend" x={@last_wheel.x + 34.0} y={@last_wheel.y + 5.0}>"wheel"</text>
-  <text class="legend" x={@last_wheel.x + 34.0} y={@last_wheel.y + 49.0}>"hook"</text>
+  if @is_last_spare {
+    <text class="legend" x={@last_wheel.x} y={@last_wheel.y - 34.0}>"wheel"</text>
+    <text class="legend" x={@last_wheel.x} y={@last_wheel.y + 78.0}>"hook"</text>
+  }
   for spot in @all key wording.spot(spot) { <Target scene={scene} spot={spot}/> }
 }
 

@@ -19,6 +19,7 @@
 
 @keyframes lift { from { translate: 0 0 } }
 
+.behind-bucket { opacity: 0.25 }
 .can-cut :global(.rope:hover) { cursor: pointer; opacity: 0.55 }
 .grip { cursor: grab }
 .grip:active { cursor: grabbing }

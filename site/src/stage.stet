@@ -41,19 +41,10 @@ pub view Stage() {
       drop={@scene.drop_of(:door)}
       is_celebrating={@is_delivering and pulling.delivery.is_done()}
     />
-    if @is_delivering {
-      <Shelf
-        scene={@scene}
-        drop={pulling.delivery.shelf}
-        is_reached={pulling.delivery.is_at_shelf()}
-      />
-    }
     for part in game.parts {
       <g transform="translate({@scene.x_of(part)} 0)"><Column part={part}/></g>
     }
-    if @is_delivering {
-      <Bucket scene={@scene} is_spilled={pulling.delivery.is_spilled}/>
-    }
+    if @is_delivering { <Milk/> }
     if @is_pegboard {
       <PlayersRigging/>
     } else {
@@ -63,6 +54,13 @@ pub view Stage() {
       <JamSign key={pulling.pull_count} x={@scene.x_of(handle)}/>
     }
   </svg>
+}
+
+view Milk() {
+  live delivery = pulling.delivery
+
+  <Shelf scene={@scene} drop={@delivery.shelf} is_reached={@delivery.is_at_shelf()}/>
+  <Bucket scene={@scene} is_spilled={@delivery.is_spilled}/>
 }
 
 // Nothing that's hidden is drawn until the box is opened.
@@ -92,7 +90,7 @@ view PlayersRigging() {
 // Everything that's drawn below one eyelet.
 view Column(part: Part) {
   if part != :door {
-    <Ruler/>
+    <g class.behind-bucket={@is_delivering and part == :ladle}><Ruler/></g>
     <Tail part={part} drop={@scene.drop_of(part)}>
       if part.has_handle() {
         // The empty handler keeps the pointer with this handle when it leaves the picture.

@@ -8,7 +8,7 @@ import ./tackle { Pull, Tackle }
 
 pub table Cheese | label: Str {
   delivered      | "Milk delivered"
-  unaided        | "No help from the mice"
+  unaided        | "Solved unaided"
   dry            | "Not a drop spilled"
 }
 

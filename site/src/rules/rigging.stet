@@ -109,3 +109,7 @@ fn add_knot(edit weights: Vector, knot: Knot) {
 }
 
 pub fn Cord.is_tied_to(self, knot: Knot) -> Bool { @from == knot or @to == knot }
+
+pub fn Cord.touches(self, pulley: Pulley) -> Bool {
+  @wheels.has(pulley) or @is_tied_to(:hook(pulley))
+}

@@ -7,7 +7,7 @@
 .milk, .puddle { fill: white }
 text { font: 800 11px var(--font-sans); fill: white; text-anchor: middle }
 
-.bucket { transform-origin: 0 20px }
+.bucket { transform-origin: 0 28px }
 .tipped { rotate: -115deg }
 .stream { fill: none; stroke: white; stroke-width: 9; stroke-linecap: round; opacity: 0; filter: drop-shadow(0 0 1px var(--ink)) }
 

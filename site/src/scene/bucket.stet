@@ -32,8 +32,8 @@ pub view Bucket(scene: Layout, is_spilled: Bool) {
     transform="translate({@middle.x} {@middle.y.to_fixed(1)}) rotate({@degrees.to_fixed(1)})"
   >
     <rect class="pencil" x={-@reach} y="-3" width={2.0 * @reach} height="6" rx="2"/>
+    <path class="bail" d="M -21 20 Q -18 -4 0 -4 Q 18 -4 21 20"/>
     <g class="bucket" class.tipped={is_spilled}>
-      <path class="bail" d="M -21 17 Q -18 -4 0 -4 Q 18 -4 21 17"/>
       <path class="pail" d={pail}/>
       <ellipse class={if is_spilled { "pail" } else { "milk" }} cy="16" rx="22" ry="5"/>
       <text y="38">"MILK"</text>
@@ -46,9 +46,9 @@ view Spill(from: Point) {
     <path
       class="stream"
       pathLength="1"
-      d="M {from.x + 6.0} {from.y + 22.0} q -12 6 -12 26 V {floor_y}"
+      d="M {from.x - 8.0} {from.y + 40.0} q -8 4 -8 14 V {floor_y}"
     />
-    <g transform="translate({from.x - 6.0} {floor_y})">
+    <g transform="translate({from.x - 16.0} {floor_y})">
       <path
         class="puddle"
         d="M -70 4 q -2 -9 30 -9 q 40 -9 76 0 q 36 0 34 9 h -40 v 3 a 5 5 0 0 1 -10 0 v -3 Z"

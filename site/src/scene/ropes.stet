@@ -51,7 +51,7 @@ view Block(scene: Layout, cords: List<Cord>, pulley: Pulley) {
   live center = scene.wheel(pulley)
   live hook = scene.knot(:hook(pulley)).y - @center.y
   live degrees = scene.pose[pulley.index()] * notch / wheel_radius * 180.0 / pi
-  live is_used = cords.any(cord => cord.wheels.has(pulley) or cord.is_tied_to(:hook(pulley)))
+  live is_used = cords.any(cord => cord.touches(pulley))
 
   <g
     class="block"

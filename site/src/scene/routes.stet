@@ -40,9 +40,11 @@ fn Router.route(edit self, index: Int) -> Route {
   stops = spots(cord).map(spot => @layout.spot(spot))
   var route: Route = [], from = @anchor(index, is_last: false)
   for i, pulley in cord.wheels {
-    // The cord comes in on the side that saves it from crossing itself.
-    side = if stops[i].x <= stops[i + 2].x { -wheel_radius } else { wheel_radius }
     center = @layout.wheel(pulley)
+
+    // The cord comes in on the side that it comes from. From the beam, it could come from either.
+    is_from_left = if from is :nailed { stops[i + 2].x > center.x } else { stops[i].x < center.x }
+    side = if is_from_left { -wheel_radius } else { wheel_radius }
     route += @join(from, beside_wheel(center, side))
     from = beside_wheel(center, -side)
   }
