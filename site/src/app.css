@@ -1,6 +1,7 @@
 .page { max-width: 1560px; margin-inline: auto; padding: 0 1.25rem 1rem }
 header { display: flex; flex-wrap: wrap; align-items: center; gap: 0.5rem 1rem; min-height: 4rem }
-h1 { font-size: 1.5rem; margin: 0 auto 0 0 }
+h1 { flex: 1; font-size: 1.5rem; margin: 0 }
+.tools { display: flex }
 
 /* The picture is as large as the window's height allows, and the panel takes the rest. */
 main {
@@ -21,7 +22,8 @@ main {
 
 @media (width < 900px) {
   .page { padding: 0.4rem 0.5rem 1rem }
-  h1 { font-size: 1.2rem }
+  header { gap: 0.3rem }
+  h1 { font-size: 1.1rem }
   main { grid-template-columns: minmax(0, 1fr); gap: 0.75rem }
   .frame { position: static; border-radius: 8px }
 }

@@ -1,7 +1,9 @@
+import icons { Icon }
 import widgets/dialog
 import widgets/shortcuts { Command }
 import ./dragging
 import ./game
+import ./help { Help }
 import ./navigation { CastlePicker }
 import ./panel { Panel }
 import ./stage { Stage }
@@ -28,16 +30,28 @@ fn run(shortcut: Shortcut) {
 
 view Page() {
   var keys = shortcuts.Listener()
+  var shows_help = false
 
   <div
     class="page"
     on.keydown={if @keys.press(event, commands) is some(shortcut) { run(shortcut) }}
   >
-    <header><h1>"The Fridge Door Drawbridge"</h1><CastlePicker/></header>
+    <header>
+      <h1>"The Fridge Door Drawbridge"</h1>
+      <div class="tools">
+        <button class="ghost" aria-label="How to play" on.click={@shows_help = true}>
+          <Icon name={icons.circle_question_mark}/><span class="wide-only">"How to play"</span>
+        </button>
+      </div>
+      <CastlePicker/>
+    </header>
     <main>
       <div class="frame"><Stage/></div>
       <Panel key={game.castle_index}/>
     </main>
+    if @shows_help {
+      <Help commands={commands} on.close={@shows_help = false}/>
+    }
     <dialog.ConfirmDialog/>
   </div>
 }

@@ -37,12 +37,7 @@ pub view Panel() {
       </tabs.Tabs>
       <tabs.Panel id="steps" class="step">
         match game.step {
-          :measure if game.progress.is_box_open() => <p>
-            "The box is open. Pull the cords to see the mice's tackle at work."
-          </p>
-          :measure => <p>
-            "The mice have hidden their tackle behind the cereal box. Pull a cord, clamp others with the pegs, and see how far everything moves."
-          </p>
+          :measure => <MeasurePanel/>
           :rebuild => <RebuildPanel/>
           :deliver => <DeliverPanel/>
         }
@@ -50,6 +45,25 @@ pub view Panel() {
     </section>
     <PullControls/>
     <Notebook/>
+  </div>
+}
+
+view MeasurePanel() {
+  if game.progress.is_box_open() {
+    <p>"The box is open. Pull the cords to see the mice's tackle at work."</p>
+  } else {
+    <p>
+      "The mice have hidden their tackle behind the cereal box. Pull a cord, clamp others with the pegs, and work out what's in there from how far everything moves."
+    </p>
+  }
+  <div class="row">
+    <button
+      class="end"
+      class.primary={game.progress.notebook.size > 1}
+      on.click={navigation.go_to_step(:rebuild)}
+    >
+      "Go to the pegboard"
+    </button>
   </div>
 }
 

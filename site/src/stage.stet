@@ -7,7 +7,7 @@ import ./rules/rigging { Part, Pulley }
 import ./scene/bucket { Bucket, Shelf }
 import ./scene/cereal_box { CerealBox }
 import ./scene/fridge { Fridge }
-import ./scene/hanging { Clamp, Handle, JamSign, Ruler, Spoon, Tail }
+import ./scene/hanging { Clamp, Handle, Invitation, JamSign, Ruler, Spoon, Tail }
 import ./scene/kitchen { Kitchen, Workshop }
 import ./scene/layout { Layout, floor_y }
 import ./scene/ropes { Ropes }
@@ -18,6 +18,9 @@ live scene = Layout { parts: game.parts, pose: animation.pose }
 
 live is_pegboard = game.step == :rebuild
 live is_delivering = game.step == :deliver
+
+live is_untouched =
+  game.step == :measure and game.progress.notebook.is_empty() and pulling.attempt is none
 
 pub view Stage() {
   <svg
@@ -50,6 +53,7 @@ pub view Stage() {
     } else {
       <MicesRigging key={game.castle_index}/>
     }
+    if @is_untouched { <Invitation x={@scene.x_of(:a)}/> }
     if pulling.jammed_handle is some(handle) {
       <JamSign key={pulling.pull_count} x={@scene.x_of(handle)}/>
     }

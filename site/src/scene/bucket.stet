@@ -14,9 +14,9 @@ pub view Shelf(scene: Layout, drop: Int, is_reached: Bool) {
     if not is_reached { <path class="ghost" d={pail}/> }
     <path
       class="bracket"
-      d="M -26 {bucket_height + 7.0} v 12 l 12 -12 M 26 {bucket_height + 7.0} v 12 l -12 -12"
+      d="M -20 {bucket_height + 7.0} v 12 l 12 -12 M 20 {bucket_height + 7.0} v 12 l -12 -12"
     />
-    <rect class="ledge" x="-42" y={bucket_height} width="84" height="8" rx="2"/>
+    <rect class="ledge" x="-26" y={bucket_height} width="52" height="8" rx="2"/>
   </g>
 }
 

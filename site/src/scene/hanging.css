@@ -26,7 +26,10 @@
 [aria-pressed="true"] .peg { translate: 0 0; opacity: 1 }
 [aria-pressed="true"] .jaw { rotate: 0deg; fill: var(--clamp) }
 
-.jam-sign { pointer-events: none }
+.invitation path { fill: white; stroke: var(--ink); stroke-width: 1.5; stroke-linejoin: round }
+.invitation text { font: 700 16px var(--font-sans); fill: var(--ink); text-anchor: middle }
+
+.jam-sign, .invitation { pointer-events: none }
 .jam-sign path { fill: #ffd04a; stroke: var(--ink); stroke-width: 2; stroke-linejoin: round }
 .jam-sign text { font: 800 20px var(--font-sans); fill: #a51e12; text-anchor: middle }
 

@@ -94,3 +94,11 @@ pub view JamSign(x: F64) {
     </g>
   </g>
 }
+
+// What the first mouse says to someone who hasn't pulled anything yet.
+pub view Invitation(x: F64) {
+  <g class="invitation" transform="translate({x} 606)">
+    <path d="M 0 -6 l 12 12 H 98 q 10 0 10 10 v 18 q 0 10 -10 10 H -36 q -10 0 -10 -10 v -18 q 0 -10 10 -10 H -6 Z"/>
+    <text x="31" y="31">"Drag me down!"</text>
+  </g>
+}
