@@ -12,7 +12,7 @@
   --clamp: #f0872d;
 }
 
-body { background: light-dark(#faf3e3, #211a17) }
+html, body { background: light-dark(#faf3e3, #211a17) }
 
 /* The cords have the same colors in the picture and in the list beside it. */
 .cord-1 { --cord: #e2473a }

@@ -1,5 +1,5 @@
 import test_tabs { css, open_tab }
-import ./helpers { readings }
+import ./helpers { readings, thread }
 
 with test_tabs
 
@@ -27,4 +27,42 @@ test "a newcomer is invited to pull, and can read how to play" {
   expect tab.count(css("dialog")) == 0
   tab.click("Go to the pegboard")
   expect tab.is_visible("Check my rigging")
+}
+
+test "the largest castle fits a phone at every step" {
+  tab = open_tab("/")
+  tab.resize(360, 740)
+  tab.click("Castle 8: Castle Gorgonzola")
+  tab.click("Pull A")
+  expect not tab.overflows_horizontally(css("html"))
+  tab.click("2. Rebuild")
+  thread(tab, "A, Wheel 1, C; Hook 1, Door; B, Wheel 2, Teaspoon; Hook 2, Wooden; B, Ladle")
+  expect not tab.overflows_horizontally(css("html"))
+  tab.click("Check my rigging")
+  tab.click("Open the box")
+  expect not tab.overflows_horizontally(css("html"))
+}
+
+test "the box says how many movable pulleys it hides" {
+  tab = open_tab("/")
+  expect tab.texts(css(".count")) == ["NO"]
+  tab.click("Castle 10: The Deep Freeze")
+  expect tab.texts(css(".count")) == ["3"]
+}
+
+test "damaged progress gives a fresh game" {
+  tab = open_tab("/")
+  tab.store(:local, "drawbridge", `{"last_played":99}`)
+  tab.reload()
+  tab.click("Pull A")
+  expect tab.is_visible("Butter Gate") and readings(tab) == "↓4 0 ↑4 0 0"
+}
+
+test "nothing breaks under random clicks" {
+  set_time_limit(120s)
+  step = each("1. Measure", "2. Rebuild")
+  tab = open_tab("/")
+  tab.click("Castle 8: Castle Gorgonzola")
+  tab.click(step)
+  tab.run_random_steps(80)
 }

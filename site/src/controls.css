@@ -1,6 +1,6 @@
 .controls { display: grid; gap: 0.5rem }
 .row { --gap: 0.5rem; justify-content: space-between }
-.segmented button { padding-inline: 0.65rem; min-width: 2rem }
+.segmented button { padding-inline: 0.5rem; min-width: 1.8rem }
 .pull { flex: 1; color: white; border: 0; font-weight: 700; min-height: 2.5rem }
 .pull:enabled:hover { filter: brightness(1.1) }
 .pull-a { background: var(--handle-a) }

@@ -107,3 +107,12 @@ test "a peek costs a cheese, which can be won by playing again" {
   haul(tab, "A", -6)
   expect tab.count(css(".lit")) == 3
 }
+
+test "a delivery ends if another tab starts its castle afresh" {
+  tab = open_tipsy_turret()
+  haul(tab, "A", -1)
+  tab.store(:local, "drawbridge", "\{}")
+  wait(1s)
+  expect tab.is_disabled("3. Lower the door") and tab.is_visible("Go to the pegboard")
+  expect readings(tab) == "0 0 0 0 0" and tab.count(css(".rope")) == 0
+}

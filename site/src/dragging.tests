@@ -1,5 +1,5 @@
 import test_tabs { css, open_tab, wait }
-import ./helpers { open_life_size, point, readings, status }
+import ./helpers { notebook, open_life_size, point, readings, status }
 
 with test_tabs
 
@@ -59,4 +59,18 @@ test "the picture comes to rest where the readings say" {
   wait(2s)
   expect tab.attribute(css("[data-part=ladle]"), "transform") == "translate(0 496.0)"
   expect tab.attribute(css(".door"), "transform") == "translate(418 632) rotate(89.9)"
+}
+
+test "a drag that's abandoned, or brought back to rest, isn't written down" {
+  tab = open_life_size()
+  for is_abandoned in [true, false] {
+    point(tab, 109.0, 518.0)
+    tab.pointer_down()
+    point(tab, 109.0, 551.0)
+    expect readings(tab) == "↓3 0 ↑3 0 0"
+    if is_abandoned { tab.press("escape") } else { point(tab, 109.0, 519.0) }
+    tab.pointer_up()
+    expect readings(tab) == "0 0 0 0 0" and notebook(tab).is_empty()
+    wait(2s)
+  }
 }

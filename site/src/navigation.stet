@@ -23,6 +23,13 @@ pub fn go_to_step(step: Step) {
   animation.rewind()
 }
 
+// Another tab may have started this castle afresh.
+task leave_a_locked_step {
+  run while game.step == :deliver and not game.progress.is_accepted
+
+  go_to_castle(game.castle_index)
+}
+
 pub action ask_to_replay() {
   skip if running
 

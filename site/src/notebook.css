@@ -1,6 +1,7 @@
 h2 { display: flex; justify-content: space-between; align-items: baseline; margin: 0 0 0.4rem; font-size: 1.1rem }
 small { font: 0.8rem var(--font-sans); color: var(--muted-foreground) }
 
+.sheet { margin-inline: 0; padding-inline: 0; border-radius: 10px }
 .notebook :global(table) { width: 100%; table-layout: fixed }
 .notebook :global(:is(th, td)) { padding: 0.35rem 0.1rem; text-align: center; min-width: 0 }
 .notebook :global(:is(col, th)) { width: auto !important }

@@ -64,6 +64,7 @@ pub view Notebook() {
     <data_table.Table
       table={@table}
       label="Notebook"
+      class="sheet"
       empty="Each pull on the castle is written down here."
       cards={false}
     >

@@ -39,18 +39,44 @@ pub fn follow(scene: Layout, event: PointerEvent) {
     (at.x - center.x).abs() <= width / 2.0 and (at.y - center.y).abs() <= height / 2.0
   })
 
-  if threading.in_hand is not none { return }
-  if @pressed is some(start) and @hovered != start {
-    threading.touch(start)
-    if threading.in_hand is none { @pressed = none }
-  } else {
-    @nail_x = at.x
+  if threading.in_hand is none and @pressed is none { @nail_x = at.x }
+  if @pressed is some(start) and @hovered != start { drag_from(start, scene, at) }
+}
+
+// A drag takes in the spot where it began, and catches each wheel that it goes right over.
+fn drag_from(start: Spot, scene: Layout, at: Point) {
+  if not is_held(start) { threading.touch(start) }
+  if not is_held(start) {
+    @pressed = none
+    return
+  }
+
+  pulley =
+    Pulley.all.first_where(it => scene.wheel(it).distance_to(at) <= layout.wheel_radius) else return
+  if not is_held(:wheel(pulley)) and not is_held(:knot(:hook(pulley))) {
+    threading.touch(:wheel(pulley))
+  }
+}
+
+// Whether the cord in hand already goes to this spot.
+fn is_held(spot: Spot) -> Bool {
+  loose = threading.in_hand else return false
+  match spot {
+    :knot(knot) => loose.from == knot
+    :wheel(pulley) => loose.wheels.has(pulley)
   }
 }
 
 // A press that ends where it began is a click, which the spot hears for itself.
 pub fn release() {
-  if @pressed is some(start) and @hovered is some(end) and end != start { threading.touch(end) }
+  if @pressed is some(start)
+      and @hovered is some(end)
+      and end != start
+      and is_held(start)
+      and not is_held(end) {
+    threading.touch(end)
+  }
+
   @pressed = none
 }
 

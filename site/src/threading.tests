@@ -1,4 +1,4 @@
-import test_tabs { BrowserTab, css, open_tab, wait }
+import test_tabs { BrowserTab, css, open_blank_tab, wait }
 import ./helpers { listed_cords, notebook, open_life_size, point, readings, thread }
 
 with test_tabs
@@ -37,6 +37,34 @@ test "a cord can be dragged from spot to spot" {
   }
 
   expect listed_cords(tab) == ["A – Wheel 1 – Beam"] and tab.count(css(".loose")) == 0
+}
+
+test "one stroke of a finger takes a cord under a wheel and up to the beam" {
+  tab = open_blank_tab()
+  tab.add_touch_screen()
+  tab.visit("/")
+  tab.resize(1400, 804)
+  tab.click("2. Rebuild")
+  tab.finger_down(css(".stage"), 203.0, 350.0)
+  for (x, y) in [(300.0, 280.0), (480.0, 186.0), (486.0, 180.0), (500.0, 24.0)] {
+    tab.finger_move(css(".stage"), x, y)
+  }
+
+  tab.finger_up()
+  tab.tap("Tie to Hook 2")
+  tab.tap("Tie to Ladle")
+  expect listed_cords(tab) == ["B – Wheel 2 – Beam", "Hook 2 – Ladle"]
+}
+
+test "a drag that's let go in mid-air leaves the cord in hand, to be finished by a click" {
+  tab = open_pegboard()
+  point(tab, 109.0, 350.0)
+  tab.pointer_down()
+  point(tab, 250.0, 120.0)
+  tab.pointer_up()
+  expect tab.count(css(".loose")) == 1 and listed_cords(tab).is_empty()
+  thread(tab, "Door")
+  expect listed_cords(tab) == ["A – Door"]
 }
 
 test "a cord can be tied with the keyboard" {

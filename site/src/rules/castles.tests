@@ -38,6 +38,13 @@ test "some pull moves each part of every castle" {
   }
 }
 
+test "every pull of a castle has room for at least one notch" {
+  for castle in all {
+    expect matching.every_pull(castle.parts())
+      .all(pull => Tackle(castle.cords).shortened(pull) == pull)
+  }
+}
+
 test "no two castles have the same answer" {
   for later in 0..castle_count {
     for earlier in 0..later {
