@@ -1,4 +1,6 @@
 // Works out what moves when one cord is pulled and others are clamped.
+part proofs/motion
+
 import ./linear { AnyVector, Vector, is_mix_of, product, solves, width }
 import ./rigging { Cord, Part, keeps_lengths, part_count }
 
@@ -15,6 +17,32 @@ pub spec fn is_stuck(cords: [Cord], clamps: [Part], handle: Part) -> Bool {
   }
 }
 
+spec fn seen(drops: [Int]) -> [Int] {
+  require drops.size == width
+  claim result.size == width
+  claim every i in 0..width {
+    result[i] == if i < part_count { drops[i] } else { 0 }
+  }
+
+  range_list(0, width).map(i => if i < part_count { drops[i] } else { 0 })
+}
+
+// The sum of the squares of the distances that the visible parts move.
+spec fn effort(drops: [Int]) -> Int {
+  require drops.size == width
+
+  product(seen(drops), drops)
+}
+
+// Whether one movement takes no more effort than another, when they're scaled to pull the handle
+// equally far.
+spec fn is_no_harder(one: [Int], other: [Int], handle: Part) -> Bool {
+  require one.size == width, other.size == width
+
+  (lead, other_lead) = (one[handle.index()], other[handle.index()])
+  effort(one) * other_lead * other_lead <= effort(other) * lead * lead
+}
+
 // Returns the proportions in which everything drops as the handle does, or none if it's jammed.
 //
 // If the pull could be taken up in several ways, the visible parts share it so as to move as little
@@ -26,6 +54,12 @@ pub fn proportions(cords: [Cord], clamps: [Part], handle: Part) -> Vector? {
     is_allowed(cords, clamps, drops) and drops[handle.index()] != 0
   }
 
+  claim if result is some(drops) {
+    every other: AnyVector {
+      if is_allowed(cords, clamps, other.items) { is_no_harder(drops, other.items, handle) }
+    }
+  }
+
   limits = constraints(cords, clamps)
   possible = linear.solutions(limits)
   held = linear.unit(handle.index())
@@ -35,9 +69,17 @@ pub fn proportions(cords: [Cord], clamps: [Part], handle: Part) -> Vector? {
   }
 
   // The least movement is the one at right angles to all that leave the handle where it is.
-  needless = linear.solutions(limits + [held]).map(drops => visible(drops))
-  least = linear.solutions(limits + needless).first_where(drops => drops[handle.index()] != 0)
+  idle = linear.solutions(limits + [held])
+  least = linear.solutions(limits + idle.map(drops => visible(drops)))
+      .first_where(drops => drops[handle.index()] != 0)
     else panic("a pull that's possible has a least movement")
+  prove every sample in idle { product(seen(sample), least) == 0 }
+  prove every other: AnyVector {
+    if is_allowed(cords, clamps, other.items) { is_no_harder(least, other.items, handle) }
+  } by {
+    right_angle_is_least(cords, clamps, handle, idle, least, other.items)
+  }
+
   least
 }
 
@@ -50,5 +92,7 @@ fn constraints(cords: [Cord], clamps: [Part]) -> List<Vector> {
 }
 
 fn visible(drops: Vector) -> Vector {
+  claim result == seen(drops)
+
   List.filled_by(width, i => if i < part_count { drops[i] } else { 0 })
 }
