@@ -19,3 +19,8 @@ small { font: 0.8rem var(--font-sans); color: var(--muted-foreground) }
 
 .yours { display: block; font-size: 0.8rem; font-weight: 700; color: light-dark(#c4200f, #ff9184) }
 .score.agrees { color: light-dark(#226b3f, #7fd6a0); font-weight: 700 }
+
+/* A long notebook scrolls by itself, so that the buttons stay beside the picture. */
+@media (width >= 900px) {
+  .sheet { max-height: max(17rem, 100dvh - 29rem) }
+}

@@ -12,6 +12,7 @@ pub data Attempt {
 }
 
 pub fn Attempt.new(before: Tackle, asked: Pull) -> Attempt {
+  claim result.pull.handle == asked.handle and result.pull.clamps == asked.clamps
   claim (result.outcome == :jammed)
     == motion.is_stuck(before.cords, result.pull.clamps, result.pull.handle)
   claim if result.outcome == :jammed { identical(result.after, before) }

@@ -113,3 +113,5 @@ pub fn Cord.is_tied_to(self, knot: Knot) -> Bool { @from == knot or @to == knot 
 pub fn Cord.touches(self, pulley: Pulley) -> Bool {
   @wheels.has(pulley) or @is_tied_to(:hook(pulley))
 }
+
+expect Part.all.size == part_count and part_count + Pulley.all.size == width

@@ -1,0 +1,51 @@
+import ./notation { rig }
+
+fn build(edit progress: Progress, cords: Str) {
+  progress.board = Pegboard.of(rig(cords)) else panic("that doesn't fit")
+}
+
+fn finished_delivery() -> Delivery {
+  var delivery = Delivery(castles.all[0].cords, castles.all[0].shelf)
+  _ = delivery.pull(Pull { handle: :a, notches: -6 })
+  _ = delivery.pull(Pull { handle: :b, notches: 4 })
+  delivery
+}
+
+// Plays the first castle, with one wrong check on the way.
+fn cheeses_after_a_wrong_check(notebook: [Pull]) -> Int {
+  var progress = Progress()
+  for pull in notebook { progress.note(pull) }
+  build(edit progress, "a door")
+  _ = progress.submit(castles.all[0])
+  build(edit progress, "a door, b teaspoon, b ladle")
+  _ = progress.submit(castles.all[0])
+  progress.record(finished_delivery())
+  progress.cheeses
+}
+
+test "a wrong check costs a cheese only if the mice had to find the pull that shows it" {
+  expect cheeses_after_a_wrong_check([Pull { handle: :a, notches: 2 }]) == 2
+  expect cheeses_after_a_wrong_check([Pull { handle: :b, notches: 2 }]) == 3
+}
+
+test "tinkering after a rigging is accepted costs nothing" {
+  var progress = Progress()
+  build(edit progress, "a door, b teaspoon, b ladle")
+  expect progress.submit(castles.all[0]) == :accepted
+  build(edit progress, "a ladle")
+  expect progress.submit(castles.all[0]) is :shown_wrong(_)
+  progress.peek()
+  progress.record(finished_delivery())
+  expect progress.cheeses == 3
+}
+
+test "a campaign is complete when every castle has given up some cheese" {
+  var campaign = Campaign {}
+  for index in 0..castle_count { campaign.castles[index] = Progress() }
+  for index in 0..castle_count {
+    expect not campaign.is_complete()
+    campaign.castles[index] = Progress { cheeses: if index == 4 { 1 } else { 3 } }
+  }
+
+  expect campaign.is_complete() and campaign.cheese_count() == 28
+}
