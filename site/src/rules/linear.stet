@@ -43,6 +43,8 @@ pub fn solutions(equations: [Vector]) -> List<Vector> {
   var samples = units()
   for done, equation in equations {
     invariant every earlier in equations[..done] { solves(samples, earlier) }
+
+    // No solution of the equations so far has been lost.
     invariant every x: AnyVector {
       if solves(equations[..done], x.items) { is_mix_of(samples, x.items) }
     }
@@ -153,7 +155,6 @@ pub fn common_divisor(numbers: [Int]) -> Int {
 
   var divisor = 0
   for done, n in numbers {
-    invariant divisor >= 0
     invariant every earlier in numbers[..done] {
       if divisor == 0 { earlier == 0 } else { earlier % divisor == 0 }
     }

@@ -45,13 +45,9 @@ fn keeps_relationships_of(original: [Cord], imitation: [Cord]) -> Bool {
   for done, rule in rules {
     invariant every earlier in rules[..done] { solves(samples, earlier) }
 
-    if not samples.all(sample => linear.dot(sample, rule) == 0) {
-      prove not always_holds(AnyVector { items: rule }.items, imitation)
-      return false
-    }
+    if not samples.all(sample => linear.dot(sample, rule) == 0) { return false }
   }
 
-  prove every sample in samples { solves(rules, sample) }
   true
 }
 

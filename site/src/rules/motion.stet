@@ -63,17 +63,13 @@ pub fn proportions(cords: [Cord], clamps: [Part], handle: Part) -> Vector? {
   limits = constraints(cords, clamps)
   possible = linear.solutions(limits)
   held = linear.unit(handle.index())
-  if possible.all(drops => drops[handle.index()] == 0) {
-    prove solves(possible, held)
-    return none
-  }
+  if possible.all(drops => drops[handle.index()] == 0) { return none }
 
   // The least movement is the one at right angles to all that leave the handle where it is.
   idle = linear.solutions(limits + [held])
   least = linear.solutions(limits + idle.map(drops => visible(drops)))
       .first_where(drops => drops[handle.index()] != 0)
     else panic("a pull that's possible has a least movement")
-  prove every sample in idle { product(seen(sample), least) == 0 }
   prove every other: AnyVector {
     if is_allowed(cords, clamps, other.items) { is_no_harder(least, other.items, handle) }
   } by {

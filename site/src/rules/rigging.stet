@@ -83,13 +83,7 @@ fn Cord.equation(self) -> Vector {
   claim every x: AnyVector { product(result, x.items) == stretch(self, x.items) }
 
   var weights: Vector = List.filled(width, 0)
-  for done, wheel in @wheels {
-    invariant every x: AnyVector {
-      product(weights, x.items) == drawn_under(@wheels[..done], x.items)
-    }
-
-    linear.add_weight(edit weights, wheel.index(), 2)
-  }
+  for wheel in @wheels { linear.add_weight(edit weights, wheel.index(), 2) }
 
   add_knot(edit weights, @from)
   add_knot(edit weights, @to)

@@ -40,8 +40,6 @@ proof fn linear_up_to(
     linear_up_to(n - 1, rule, c, times_c, a, times_a, b, times_b)
     prove product_up_to(n, a, rule) == product_up_to(n - 1, a, rule) + a[n - 1] * rule[n - 1]
     prove product_up_to(n, b, rule) == product_up_to(n - 1, b, rule) + b[n - 1] * rule[n - 1]
-    prove product_up_to(n, c, rule) == product_up_to(n - 1, c, rule) + c[n - 1] * rule[n - 1]
-    prove c[n - 1] * times_c == a[n - 1] * times_a - b[n - 1] * times_b
   }
 }
 

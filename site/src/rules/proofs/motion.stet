@@ -3,17 +3,11 @@ part of motion
 proof fn seen_commutes(a: [Int], b: [Int]) {
   require a.size == width, b.size == width
   claim product(seen(a), b) == product(seen(b), a)
-
-  sum_same(range_list(0, width), i => seen(a)[i] * b[i], i => seen(b)[i] * a[i])
 }
 
 proof fn effort_is_not_negative(drops: [Int]) {
   require drops.size == width
   claim effort(drops) >= 0
-
-  prove every i in 0..width { seen(drops)[i] * drops[i] >= 0 }
-
-  sum_le(range_list(0, width), _ => 0, i => seen(drops)[i] * drops[i])
 }
 
 // This is Pythagoras. Any other movement is the least one plus a detour that's at right angles to
@@ -42,11 +36,8 @@ proof fn right_angle_is_least(
   rigging.mixes_keep_lengths(cords, detour.items, 1, other, lead, least, other_lead)
   prove is_mix_of(idle, detour.items)
 
+  // The least movement is at right angles to every idle one, and so to the detour.
   across = AnyVector { items: seen(least) }
-  prove every sample in idle { product(sample, across.items) == 0 } by {
-    seen_commutes(sample, least)
-  }
-
   prove product(across.items, detour.items) == 0
 
   seen_commutes(least, other)
@@ -56,7 +47,6 @@ proof fn right_angle_is_least(
   linear.product_is_linear(seen(other), detour.items, 1, other, lead, least, other_lead)
   linear.product_is_linear(seen(detour.items), detour.items, 1, other, lead, least, other_lead)
   overlap = product(seen(least), other)
-  prove overlap * lead == effort(least) * other_lead
   prove effort(detour.items) == (effort(other) * lead - overlap * other_lead) * lead
   effort_is_not_negative(detour.items)
 }

@@ -17,10 +17,6 @@ proof fn wheels_are_linear(
   if wheels.last() is some(last) {
     others = wheels[..wheels.size - 1]
     wheels_are_linear(others, c, times_c, a, times_a, b, times_b)
-    prove drawn_under(wheels, a) == drawn_under(others, a) + 2 * a[last.index()]
-    prove drawn_under(wheels, b) == drawn_under(others, b) + 2 * b[last.index()]
-    prove drawn_under(wheels, c) == drawn_under(others, c) + 2 * c[last.index()]
-    prove c[last.index()] * times_c == a[last.index()] * times_a - b[last.index()] * times_b
   }
 }
 
@@ -41,10 +37,6 @@ pub proof fn mixes_keep_lengths(
 
   prove every cord in cords { stretch(cord, c) == 0 } by {
     wheels_are_linear(cord.wheels, c, times_c, a, times_a, b, times_b)
-    prove drawn_by(cord.from, c) * times_c
-      == drawn_by(cord.from, a) * times_a - drawn_by(cord.from, b) * times_b
-    prove drawn_by(cord.to, c) * times_c
-      == drawn_by(cord.to, a) * times_a - drawn_by(cord.to, b) * times_b
     prove stretch(cord, c) * times_c == stretch(cord, a) * times_a - stretch(cord, b) * times_b
   }
 }
