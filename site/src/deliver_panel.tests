@@ -53,6 +53,10 @@ test "a tilt of a tenth of a notch spills the milk, and costs a cheese" {
   tab.click(css("[data-handle=b]"))
   expect readings(tab) == "↑1 ↓1/5 ↓1 ↓1/2 ↓2/5"
 
+  // The ladle is 1.1 units higher than the teaspoon, and 88 to its right.
+  wait(2s)
+  expect (tab.attribute(css(".yoke"), "transform") else "").ends_with("rotate(-0.7)")
+
   tab.click("Fetch more milk")
   expect readings(tab) == "0 0 0 0 0" and tab.count(css(".spill")) == 0
   tab.click("Clamp cord B")

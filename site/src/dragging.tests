@@ -52,6 +52,7 @@ test "the picture comes to rest where the readings say" {
   wait(2s)
   expect tab.attribute(css("[data-part=b]"), "transform") == "translate(0 540.0)"
   expect tab.attribute(css("[data-part=ladle]"), "transform") == "translate(0 452.0)"
+  expect tab.count(css(".mark[y='544']", text: "4")) == 4  // Each ruler has its 4 at that height.
 
   tab.click("↑ Up")
   tab.click("6 notches")

@@ -16,6 +16,7 @@ test "a rigging unlike the mice's is accepted if it has the same relationships, 
 
   tab.click("1. Measure")
   expect tab.count(css(".lifted")) == 1 and tab.count(css(".rope")) == 3
+  expect tab.count(css(".block")) == 1
 }
 
 test "the notebook shows where the pegboard differs" {
