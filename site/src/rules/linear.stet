@@ -72,7 +72,15 @@ pub fn add_weight(edit weights: Vector, index: Int, amount: Int) {
     product(weights, x.items) == product(old weights, x.items) + amount * x.items[index]
   }
 
+  spec before = weights
   weights[index] += amount
+
+  // Only one term of the sum has changed. Saying so spares the prover a long search.
+  prove every x: AnyVector {
+    product(weights, x.items) == product(before, x.items) + amount * x.items[index]
+  } by {
+    one_weight_differs(weights, before, index, x.items)
+  }
 }
 
 fn units() -> List<Vector> {

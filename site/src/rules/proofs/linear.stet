@@ -85,3 +85,11 @@ proof fn nothing_is_lost(samples: [Vector], pivot: [Int], equation: [Int], rule:
   prove product(older.items, x) == 0
   product_is_linear(x, older.items, 1, rule, times_rule, equation, times_equation)
 }
+
+proof fn one_weight_differs(a: [Int], b: [Int], index: Int, x: [Int]) {
+  require a.size == width, b.size == width, x.size == width, 0 <= index < width
+  require every i in 0..width { i == index or a[i] == b[i] }
+  claim product(a, x) == product(b, x) + (a[index] - b[index]) * x[index]
+
+  sum_differs_at(range_list(0, width), index, i => a[i] * x[i], i => b[i] * x[i])
+}
