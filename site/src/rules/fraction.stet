@@ -1,14 +1,40 @@
 // Exact fractions, for showing how far something has moved.
+part proofs/fraction
 
 pub type Fraction { pub readonly top: Int, pub readonly bottom: Int }
   claim @bottom > 0
+  claim is_in_lowest_terms(@top, @bottom)
 
-// Returns `top / bottom` in its lowest terms, so two equal fractions are `==`.
+spec fn is_in_lowest_terms(top: Int, bottom: Int) -> Bool {
+  every factor: Int {
+    if factor > 1 { top % factor != 0 or bottom % factor != 0 }
+  }
+}
+
+// A number has only one fraction, so `==` compares fractions by what they're worth.
+pub proof fn is_equal_by_value(one: Fraction, other: Fraction) {
+  claim (one == other) == (one.top * other.bottom == other.top * one.bottom)
+
+  if one.top * other.bottom == other.top * one.bottom {
+    (top, bottom) = common_form(one.top, one.bottom, other.top, other.bottom)
+    has_no_smaller_form(one, top, bottom)
+    has_no_smaller_form(other, top, bottom)
+  }
+}
+
 pub fn Fraction.new(top: Int, bottom: Int = 1) -> Fraction {
   require bottom > 0
   claim result.top * bottom == top * result.bottom
 
   divisor = top.gcd(bottom)
+  prove every factor: Int {
+    if factor > 1 {
+      top / divisor % factor != 0 or bottom / divisor % factor != 0
+    }
+  } by {
+    nothing_is_left_to_cancel(top, bottom, divisor, factor)
+  }
+
   Fraction { top: top / divisor, bottom: bottom / divisor }
 }
 
