@@ -43,6 +43,16 @@ spec fn is_no_harder(one: [Int], other: [Int], handle: Part) -> Bool {
   effort(one) * other_lead * other_lead <= effort(other) * lead * lead
 }
 
+// Whether the cords and the clamps allow the movement, and every other that they allow moves the
+// visible parts at least as much, for the distance that it takes the handle.
+pub spec fn is_least(cords: [Cord], clamps: [Part], handle: Part, drops: [Int]) -> Bool {
+  require drops.size == width
+
+  is_allowed(cords, clamps, drops) and every other: AnyVector {
+    if is_allowed(cords, clamps, other.items) { is_no_harder(drops, other.items, handle) }
+  }
+}
+
 // Returns the proportions in which everything drops as the handle does, or none if it's jammed.
 //
 // If the pull could be taken up in several ways, the visible parts share it so as to move as little
@@ -51,13 +61,7 @@ spec fn is_no_harder(one: [Int], other: [Int], handle: Part) -> Bool {
 pub fn proportions(cords: [Cord], clamps: [Part], handle: Part) -> Vector? {
   claim (result is none) == is_stuck(cords, clamps, handle)
   claim if result is some(drops) {
-    is_allowed(cords, clamps, drops) and drops[handle.index()] != 0
-  }
-
-  claim if result is some(drops) {
-    every other: AnyVector {
-      if is_allowed(cords, clamps, other.items) { is_no_harder(drops, other.items, handle) }
-    }
+    is_least(cords, clamps, handle, drops) and drops[handle.index()] != 0
   }
 
   limits = constraints(cords, clamps)

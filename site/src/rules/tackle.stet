@@ -2,7 +2,7 @@
 import json { Json }
 import ./fraction { Fraction }
 import ./linear { Vector, width }
-import ./motion { is_stuck }
+import ./motion { is_least, is_stuck }
 import ./rigging { Cord, Part, keeps_lengths }
 
 // Each ruler runs this many notches up and down from where its part rests.
@@ -46,7 +46,23 @@ pub spec fn has_dropped(part: Part, notches: Int, before: Tackle, after: Tackle)
     == (before.drops[part.index()] + notches * before.per_notch) * after.per_notch
 }
 
+// How far each thing has dropped from `before` to `after`, in a unit that makes them all whole.
+pub spec fn movement(before: Tackle, after: Tackle) -> [Int] {
+  linear.mixed(after.drops, before.per_notch, before.drops, after.per_notch)
+}
+
+// Whether the pull may leave `before` as `after`. This is the whole rule for a pull.
+pub spec fn leads_to(before: Tackle, pull: Pull, after: Tackle) -> Bool {
+  if is_stuck(before.cords, pull.clamps, pull.handle) { return identical(after, before) }
+
+  after.cords == before.cords
+    and has_dropped(pull.handle, pull.notches, before, after)
+    and (every part in pull.clamps { has_dropped(part, 0, before, after) })
+    and is_least(before.cords, pull.clamps, pull.handle, movement(before, after))
+}
+
 pub fn Tackle.pull(edit self, pull: Pull) -> Outcome {
+  claim leads_to(old self, pull, self)
   claim @cords == old @cords
   claim (result == :jammed) == is_stuck(@cords, pull.clamps, pull.handle)
   claim if result == :jammed { identical(self, old self) }
@@ -56,6 +72,15 @@ pub fn Tackle.pull(edit self, pull: Pull) -> Outcome {
   step = motion.proportions(@cords, pull.clamps, pull.handle) else return :jammed
   lead = step[pull.handle.index()]
   if lead > 0 { @move(step, pull.notches, lead) } else { @move(step, -pull.notches, -lead) }
+  proof motion.multiple_is_least(
+    @cords,
+    pull.clamps,
+    pull.handle,
+    movement(old self, self),
+    lead,
+    step,
+    pull.notches * old @per_notch * @per_notch,
+  )
   :moved
 }
 
@@ -94,6 +119,9 @@ pub fn Tackle.shortened(self, pull: Pull) -> Pull {
 
 // Returns the tackle as the pull would leave it, or none if that's jammed.
 pub fn Tackle.after(self, pull: Pull) -> Tackle? {
+  claim (result is none) == is_stuck(@cords, pull.clamps, pull.handle)
+  claim if result is some(after) { leads_to(self, pull, after) }
+
   var tackle = self
   if tackle.pull(pull) == :jammed { none } else { tackle }
 }

@@ -50,3 +50,90 @@ proof fn right_angle_is_least(
   prove effort(detour.items) == (effort(other) * lead - overlap * other_lead) * lead
   effort_is_not_negative(detour.items)
 }
+
+proof fn effort_scales(a: [Int], times_a: Int, b: [Int], times_b: Int) {
+  require a.size == width, b.size == width
+  require every i in 0..part_count { a[i] * times_a == b[i] * times_b }
+  claim effort(a) * times_a * times_a == effort(b) * times_b * times_b
+
+  linear.product_is_linear(a, seen(a), times_a, seen(b), times_b, b, 0)
+  linear.product_is_linear(b, seen(a), times_a, seen(b), times_b, b, 0)
+  seen_commutes(a, b)
+}
+
+// Only its proportions make a movement the least, and not its size.
+pub proof fn multiple_is_least(
+  cords: [Cord],
+  clamps: [Part],
+  handle: Part,
+  multiple: [Int],
+  bottom: Int,
+  least: [Int],
+  top: Int,
+) {
+  require multiple.size == width, least.size == width, bottom != 0
+  require every i in 0..width { multiple[i] * bottom == least[i] * top }
+  require is_least(cords, clamps, handle, least)
+  claim is_least(cords, clamps, handle, multiple)
+
+  rigging.mixes_keep_lengths(cords, multiple, bottom, least, top, least, 0)
+  prove is_allowed(cords, clamps, multiple)
+  prove every other: AnyVector {
+    if is_allowed(cords, clamps, other.items) { is_no_harder(multiple, other.items, handle) }
+  } by {
+    multiple_is_no_harder(handle, multiple, bottom, least, top, other.items)
+  }
+}
+
+proof fn multiple_is_no_harder(
+  handle: Part,
+  multiple: [Int],
+  bottom: Int,
+  one: [Int],
+  top: Int,
+  other: [Int],
+) {
+  require multiple.size == width, one.size == width, other.size == width, bottom != 0
+  require every i in 0..part_count { multiple[i] * bottom == one[i] * top }
+  require is_no_harder(one, other, handle)
+  claim is_no_harder(multiple, other, handle)
+
+  effort_scales(multiple, bottom, one, top)
+  (lead, one_lead, other_lead) =
+    (multiple[handle.index()], one[handle.index()], other[handle.index()])
+  squares_are_equal(lead, bottom, one_lead, top)
+  order_survives_scaling(
+    effort(multiple),
+    lead * lead,
+    effort(one),
+    one_lead * one_lead,
+    effort(other),
+    other_lead * other_lead,
+    top * top,
+    bottom * bottom,
+  )
+}
+
+proof fn squares_are_equal(a: Int, times_a: Int, b: Int, times_b: Int) {
+  require a * times_a == b * times_b
+  claim a * a * times_a * times_a == b * b * times_b * times_b
+}
+
+// If b / b_under <= c / c_under, that's still so when both of its terms are scaled to a / a_under.
+proof fn order_survives_scaling(
+  a: Int,
+  a_under: Int,
+  b: Int,
+  b_under: Int,
+  c: Int,
+  c_under: Int,
+  top: Int,
+  bottom: Int,
+) {
+  require top >= 0, bottom > 0, a * bottom == b * top, a_under * bottom == b_under * top
+  require b * c_under <= c * b_under
+  claim a * c_under <= c * a_under
+
+  mul_monotonic(b * c_under, c * b_under, top)
+  prove a * c_under * bottom <= c * a_under * bottom
+}
