@@ -23,21 +23,24 @@ pub var delivery = new_delivery()
 live is_delivering = game.step == :deliver
 pub live is_over = @is_delivering and (@delivery.is_spilled or @delivery.is_done())
 
-// The pulls of a delivery add up, and any other is made from rest.
-pub live start = if @is_delivering { @delivery.tackle } else { Tackle(game.cords) }
+pub live start = starting_tackle()
 pub live tackle = @attempt?.after else @start
 
 pub live is_tipping = @is_delivering and not is_level(@tackle)
 pub live jammed_handle = if @attempt?.outcome == :jammed { @attempt?.pull.handle } else { none }
+
+// The pulls of a delivery add up, and any other is made from rest. A proof can see that this is on
+// its rulers, which it can't of a live value.
+fn starting_tackle() -> Tackle {
+  if @is_delivering { @delivery.tackle } else { Tackle(game.cords) }
+}
 
 pub fn toggle_clamp(part: Part) {
   @clamps = game.parts.filter(other => @clamps.has(other) != (other == part))
   @latest = none
 }
 
-fn attempt_of(handle: Part, notches: Notches) -> Attempt {
-  Attempt(@start, Pull { handle, clamps: @clamps, notches })
-}
+fn attempt_of(pull: Pull) -> Attempt { Attempt(starting_tackle(), pull) }
 
 pub fn pull(handle: Part, notches: Notches) {
   if @is_over { return }
@@ -45,16 +48,14 @@ pub fn pull(handle: Part, notches: Notches) {
   @latest = none
   if notches == 0 { return }
 
-  made = attempt_of(handle, notches)
+  asked = Pull { handle, clamps: @clamps, notches }
+  made = if @is_delivering { @delivery.pull(asked) } else { attempt_of(asked) }
   @latest = made
   @pull_count += 1
   match game.step {
     :measure => game.note(made.pull)
     :rebuild => {}
-    :deliver => {
-      _ = @delivery.pull(made.pull)
-      game.record(@delivery)
-    }
+    :deliver => game.record(@delivery)
   }
 }
 
@@ -62,7 +63,7 @@ pub fn pull(handle: Part, notches: Notches) {
 // clamps.
 pub fn repeat(pull: Pull) {
   @clamps = pull.clamps
-  @latest = if @is_delivering { none } else { Attempt(@start, pull) }
+  @latest = if @is_delivering { none } else { attempt_of(pull) }
   @pull_count += 1
 }
 
@@ -80,5 +81,8 @@ pub fn reset() {
   restart_delivery()
 }
 
-pub fn show_preview(handle: Part, notches: Notches) { @preview = attempt_of(handle, notches) }
+pub fn show_preview(handle: Part, notches: Notches) {
+  @preview = attempt_of(Pull { handle, clamps: @clamps, notches })
+}
+
 pub fn end_preview() { @preview = none }

@@ -22,7 +22,8 @@ test "every castle's milk can be delivered without leaving the rulers" {
     var delivery = Delivery(castle.cords, castle.shelf)
     for (handle, notches, clamps) in deliveries[index] {
       expect not delivery.is_done()
-      expect delivery.pull(Pull { handle, notches, clamps }) == :moved
+      attempt = delivery.pull(Pull { handle, notches, clamps })
+      expect attempt.outcome == :moved and attempt.pull.notches == notches
       expect delivery.tackle.off_its_ruler() is none
     }
 

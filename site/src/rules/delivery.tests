@@ -17,3 +17,10 @@ test "milk that's spilled stays spilled, though everything ends up in its place"
   _ = delivery.pull(Pull { handle: :c, notches: 1 })
   expect is_level(delivery.tackle) and delivery.is_spilled and not delivery.is_done()
 }
+
+test "a delivery's pulls stop at the ends of the rulers" {
+  var delivery = Delivery(rig("door wheel1 nail, hook1 a"), 0)
+  expect delivery.pull(Pull { handle: :a, notches: -2 }).stopped_by is none
+  attempt = delivery.pull(Pull { handle: :a, notches: -6 })
+  expect attempt.pull.notches == -1 and attempt.stopped_by == :door and delivery.is_done()
+}

@@ -1,4 +1,6 @@
 // A rigging together with where everything in it now hangs.
+part proofs/tackle
+
 import json { Json }
 import ./fraction { Fraction }
 import ./linear { Vector, width }
@@ -102,19 +104,80 @@ fn Tackle.move(edit self, step: Vector, top: Int, bottom: Int) {
   @per_notch = per_notch / divisor
 }
 
+// Whether every visible part has dropped just as far in one as in the other.
+pub spec fn look_alike(one: Tackle, other: Tackle) -> Bool {
+  every part: Part {
+    one.drops[part.index()] * other.per_notch == other.drops[part.index()] * one.per_notch
+  }
+}
+
+pub spec fn is_on_ruler(part: Part, tackle: Tackle) -> Bool {
+  -travel * tackle.per_notch <= tackle.drops[part.index()] <= travel * tackle.per_notch
+}
+
+pub spec fn is_on_rulers(tackle: Tackle) -> Bool {
+  every part: Part { is_on_ruler(part, tackle) }
+}
+
+// Whether the whole pull would leave every part on its ruler.
+pub spec fn has_room(before: Tackle, pull: Pull) -> Bool {
+  every after: Tackle {
+    if leads_to(before, pull, after) { is_on_rulers(after) }
+  }
+}
+
+// Whether `made` is the longest part of the pull that was asked for that there's room for.
+pub spec fn is_longest_fit(before: Tackle, asked: Pull, made: Pull) -> Bool {
+  made.handle == asked.handle
+    and made.clamps == asked.clamps
+    and (0 <= made.notches <= asked.notches or asked.notches <= made.notches <= 0)
+    and has_room(before, made)
+    and every notches: Notches {
+      if made.notches < notches <= asked.notches or asked.notches <= notches < made.notches {
+        not has_room(before, Pull { ..asked, notches })
+      }
+    }
+}
+
 // Returns a part that's past an end of its ruler, if there is one.
 pub fn Tackle.off_its_ruler(self) -> Part? {
+  claim (result is none) == is_on_rulers(self)
+  claim if result is some(part) { not is_on_ruler(part, self) }
+
   Part.all.first_where(part => @drops[part.index()].abs() > travel * @per_notch)
 }
 
 // Cuts a pull short at the last whole notch before something would run off its ruler.
 pub fn Tackle.shortened(self, pull: Pull) -> Pull {
-  for size in reverse 1..=pull.notches.abs() {
+  proved require is_on_rulers(self)
+  claim is_longest_fit(self, pull, result)
+
+  for size in reverse 1..pull.notches.abs() + 1 {
+    invariant every notches: Notches {
+      if size <= notches <= pull.notches or pull.notches <= notches <= -size {
+        not has_room(self, Pull { ..pull, notches })
+      }
+    }
+
     shorter = Pull { ..pull, notches: if pull.notches < 0 { -size } else { size } }
-    if @after(shorter)?.off_its_ruler() is none { return shorter }
+    if @part_in_the_way(shorter) is none { return shorter }
   }
 
+  proof staying_still_fits(self, Pull { ..pull, notches: 0 })
   Pull { ..pull, notches: 0 }
+}
+
+// Returns a part that the whole pull would run off its ruler, if there is one.
+pub fn Tackle.part_in_the_way(self, pull: Pull) -> Part? {
+  proved require is_on_rulers(self)
+  claim (result is none) == has_room(self, pull)
+  claim if result is some(part) {
+    any after: Tackle { leads_to(self, pull, after) and not is_on_ruler(part, after) }
+  }
+
+  after = try @after(pull)
+  proof result_shows_room(self, pull, after)
+  after.off_its_ruler()
 }
 
 // Returns the tackle as the pull would leave it, or none if that's jammed.

@@ -137,3 +137,80 @@ proof fn order_survives_scaling(
   mul_monotonic(b * c_under, c * b_under, top)
   prove a * c_under * bottom <= c * a_under * bottom
 }
+
+proof fn no_effort_is_no_movement(drops: [Int]) {
+  require drops.size == width, effort(drops) <= 0
+  claim every i in 0..part_count { drops[i] == 0 }
+
+  prove every i in 0..part_count { drops[i] * drops[i] <= effort(drops) }
+}
+
+proof fn parallelogram(a: [Int], b: [Int]) {
+  require a.size == width, b.size == width
+  claim effort(linear.mixed(a, 1, b, -1)) + effort(linear.mixed(a, 1, b, 1))
+    == 2 * effort(a) + 2 * effort(b)
+
+  effort_of_mix(a, b, 1)
+  effort_of_mix(a, b, -1)
+}
+
+proof fn effort_of_mix(a: [Int], b: [Int], times_b: Int) {
+  require a.size == width, b.size == width
+  claim effort(linear.mixed(a, 1, b, times_b))
+    == effort(a) - 2 * times_b * product(seen(a), b) + times_b * times_b * effort(b)
+
+  mix = linear.mixed(a, 1, b, times_b)
+  seen_commutes(a, b)
+  seen_commutes(mix, a)
+  seen_commutes(mix, b)
+  linear.product_is_linear(seen(a), mix, 1, a, 1, b, times_b)
+  linear.product_is_linear(seen(b), mix, 1, a, 1, b, times_b)
+  linear.product_is_linear(seen(mix), mix, 1, a, 1, b, times_b)
+}
+
+proof fn idle_least_is_still(cords: [Cord], clamps: [Part], handle: Part, least: [Int]) {
+  require least.size == width, least[handle.index()] == 0
+  require not is_stuck(cords, clamps, handle), is_least(cords, clamps, handle, least)
+  claim every i in 0..part_count { least[i] == 0 }
+
+  prove effort(least) <= 0
+
+  no_effort_is_no_movement(least)
+}
+
+// Two least movements that take the handle equally far can differ only in the hidden pulleys. If
+// they differed in anything else, the one that's halfway between them would be less than both.
+pub proof fn least_is_unique(
+  cords: [Cord],
+  clamps: [Part],
+  handle: Part,
+  one: [Int],
+  other: [Int],
+) {
+  require one.size == width, other.size == width, one[handle.index()] == other[handle.index()]
+  require not is_stuck(cords, clamps, handle)
+  require is_least(cords, clamps, handle, one), is_least(cords, clamps, handle, other)
+  claim every i in 0..part_count { one[i] == other[i] }
+
+  lead = one[handle.index()]
+  if lead == 0 {
+    idle_least_is_still(cords, clamps, handle, one)
+    idle_least_is_still(cords, clamps, handle, other)
+  } else {
+    both = AnyVector { items: linear.mixed(one, 1, other, -1) }
+    rigging.mixes_keep_lengths(cords, both.items, 1, one, 1, other, -1)
+    prove is_allowed(cords, clamps, both.items)
+    prove is_no_harder(one, both.items, handle) and is_no_harder(other, both.items, handle)
+    prove lead * lead > 0
+    prove 4 * effort(one) <= effort(both.items) and 4 * effort(other) <= effort(both.items)
+    parallelogram(one, other)
+    no_effort_is_no_movement(linear.mixed(one, 1, other, 1))
+  }
+}
+
+pub proof fn stillness_is_least(cords: [Cord], clamps: [Part], handle: Part, drops: [Int]) {
+  require drops.size == width, every i in 0..width { drops[i] == 0 }
+  claim is_least(cords, clamps, handle, drops)
+
+  prove effort(drops) == 0
+}
