@@ -1,7 +1,11 @@
 // Decides whether two riggings are the same, as far as anyone outside the box could tell.
+part proofs/matching
+
+import ./attempt { Attempt }
 import ./linear { AnyVector, Vector, is_mix_of, product, solves, width }
+import ./motion { is_allowed, is_least, is_stuck }
 import ./rigging { Cord, Part, Pulley, keeps_lengths, part_count }
-import ./tackle { Pull, Tackle }
+import ./tackle { Pull, Tackle, leads_to, look_alike, movement }
 
 // A relationship is an equation such as "A + 2 × door = 0", which mentions no hidden pulley.
 spec fn is_about_visible_parts(rule: [Int]) -> Bool {
@@ -30,6 +34,26 @@ pub fn is_match(one: [Cord], other: [Cord]) -> Bool {
   claim result == have_same_relationships(one, other)
 
   keeps_relationships_of(one, other) and keeps_relationships_of(other, one)
+}
+
+// Riggings that match can't be told apart. If they look alike, then any pull jams both or neither,
+// stops at the same notch, and leaves them looking alike. So the same goes for a series of pulls.
+pub proof fn cannot_be_told_apart(
+  one: Tackle,
+  other: Tackle,
+  asked: Pull,
+  on_one: Attempt,
+  on_other: Attempt,
+) {
+  require have_same_relationships(one.cords, other.cords), look_alike(one, other)
+  require on_one.comes_of(one, asked), on_other.comes_of(other, asked)
+  claim on_one.outcome == on_other.outcome and on_one.pull == on_other.pull
+  claim look_alike(on_one.after, on_other.after)
+
+  has_room_too(on_one.pull, one, on_one.after, other)
+  has_room_too(on_other.pull, other, on_other.after, one)
+  prove on_one.pull.notches == on_other.pull.notches
+  move_alike(on_one.pull, one, on_one.after, other, on_other.after)
 }
 
 // Whether every relationship of the original also holds in the imitation.
@@ -83,7 +107,29 @@ fn no_hidden_weights() -> List<Vector> {
 // Whether the pull jams both riggings, or else moves each visible part as far in one as in the
 // other.
 pub fn agree_on(pull: Pull, one: [Cord], other: [Cord]) -> Bool {
-  Tackle(one).after(pull)?.readings() == Tackle(other).after(pull)?.readings()
+  claim result == match (Tackle(one).after(pull), Tackle(other).after(pull)) {
+    (some(one_after), some(other_after)) => look_alike(one_after, other_after)
+    (none, none) => true
+    else => false
+  }
+
+  claim if have_same_relationships(one, other) { result }
+
+  (one_after, other_after) = (Tackle(one).after(pull), Tackle(other).after(pull))
+  prove if have_same_relationships(one, other) {
+    is_stuck(one, pull.clamps, pull.handle) == is_stuck(other, pull.clamps, pull.handle)
+  } by {
+    if is_stuck(one, pull.clamps, pull.handle) { jam_alike(other, one, pull.clamps, pull.handle) }
+    if is_stuck(other, pull.clamps, pull.handle) { jam_alike(one, other, pull.clamps, pull.handle) }
+  }
+
+  (some(ours), some(theirs)) =
+    (one_after, other_after) else return one_after is none and other_after is none
+  prove if have_same_relationships(one, other) { look_alike(ours, theirs) } by {
+    move_alike(pull, Tackle(one), ours, Tackle(other), theirs)
+  }
+
+  ours.has_readings_of(theirs)
 }
 
 // Returns a pull that tells the riggings apart, with as few clamps as there can be.

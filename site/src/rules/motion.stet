@@ -36,7 +36,7 @@ spec fn effort(drops: [Int]) -> Int {
 
 // Whether one movement takes no more effort than another, when they're scaled to pull the handle
 // equally far.
-spec fn is_no_harder(one: [Int], other: [Int], handle: Part) -> Bool {
+pub spec fn is_no_harder(one: [Int], other: [Int], handle: Part) -> Bool {
   require one.size == width, other.size == width
 
   (lead, other_lead) = (one[handle.index()], other[handle.index()])

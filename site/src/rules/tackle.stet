@@ -40,7 +40,26 @@ pub fn Tackle.drop_of(self, part: Part) -> Fraction {
   Fraction(@drops[part.index()], @per_notch)
 }
 
-pub fn Tackle.readings(self) -> List<Fraction> { Part.all.map(part => @drop_of(part)) }
+pub fn Tackle.readings(self) -> List<Fraction> {
+  claim result.size == rigging.part_count
+  claim every i, reading in result { reading.top * @per_notch == @drops[i] * reading.bottom }
+
+  Part.all.map(part => @drop_of(part))
+}
+
+pub fn Tackle.has_readings_of(self, other: Tackle) -> Bool {
+  claim result == look_alike(self, other)
+
+  Part.all.all(part => @has_reading_of(other, part))
+}
+
+fn Tackle.has_reading_of(self, other: Tackle, part: Part) -> Bool {
+  claim result == (@drops[part.index()] * other.per_notch == other.drops[part.index()] * @per_notch)
+
+  (ours, theirs) = (@drop_of(part), other.drop_of(part))
+  proof fraction.is_equal_by_value(ours, theirs)
+  ours == theirs
+}
 
 // Whether the part is exactly this many notches lower in `after` than in `before`.
 pub spec fn has_dropped(part: Part, notches: Int, before: Tackle, after: Tackle) -> Bool {

@@ -93,3 +93,28 @@ proof fn one_weight_differs(a: [Int], b: [Int], index: Int, x: [Int]) {
 
   sum_differs_at(range_list(0, width), index, i => a[i] * x[i], i => b[i] * x[i])
 }
+
+// This is `unit`, for proofs.
+pub spec fn only(index: Int) -> [Int] {
+  require 0 <= index < width
+  claim result.size == width
+  claim every i in 0..width {
+    result[i] == if i == index { 1 } else { 0 }
+  }
+
+  claim every x: AnyVector { product(result, x.items) == x.items[index] }
+
+  range_list(0, width).map(i => if i == index { 1 } else { 0 })
+}
+
+pub spec fn plus_weight(weights: [Int], index: Int, amount: Int) -> [Int] {
+  require weights.size == width, 0 <= index < width
+  claim result.size == width
+  claim every x: AnyVector {
+    product(result, x.items) == product(weights, x.items) + amount * x.items[index]
+  } by {
+    one_weight_differs(result, weights, index, x.items)
+  }
+
+  weights.with_item_at(index, weights[index] + amount)
+}

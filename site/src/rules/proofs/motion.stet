@@ -85,7 +85,7 @@ pub proof fn multiple_is_least(
   }
 }
 
-proof fn multiple_is_no_harder(
+pub proof fn multiple_is_no_harder(
   handle: Part,
   multiple: [Int],
   bottom: Int,
@@ -111,6 +111,34 @@ proof fn multiple_is_no_harder(
     other_lead * other_lead,
     top * top,
     bottom * bottom,
+  )
+}
+
+pub proof fn no_harder_than_multiple(
+  handle: Part,
+  one: [Int],
+  multiple: [Int],
+  other: [Int],
+  times: Int,
+) {
+  require one.size == width, multiple.size == width, other.size == width, times != 0
+  require every i in 0..part_count { multiple[i] == other[i] * times }
+  require is_no_harder(one, multiple, handle)
+  claim is_no_harder(one, other, handle)
+
+  effort_scales(multiple, 1, other, times)
+  (lead, multiple_lead, other_lead) =
+    (one[handle.index()], multiple[handle.index()], other[handle.index()])
+  squares_are_equal(multiple_lead, 1, other_lead, times)
+  order_survives_scaling(
+    other_lead * other_lead,
+    effort(other),
+    multiple_lead * multiple_lead,
+    effort(multiple),
+    lead * lead,
+    effort(one),
+    1,
+    times * times,
   )
 }
 
@@ -180,13 +208,7 @@ proof fn idle_least_is_still(cords: [Cord], clamps: [Part], handle: Part, least:
 
 // Two least movements that take the handle equally far can differ only in the hidden pulleys. If
 // they differed in anything else, the one that's halfway between them would be less than both.
-pub proof fn least_is_unique(
-  cords: [Cord],
-  clamps: [Part],
-  handle: Part,
-  one: [Int],
-  other: [Int],
-) {
+proof fn least_is_unique(cords: [Cord], clamps: [Part], handle: Part, one: [Int], other: [Int]) {
   require one.size == width, other.size == width, one[handle.index()] == other[handle.index()]
   require not is_stuck(cords, clamps, handle)
   require is_least(cords, clamps, handle, one), is_least(cords, clamps, handle, other)
@@ -205,6 +227,31 @@ pub proof fn least_is_unique(
     prove 4 * effort(one) <= effort(both.items) and 4 * effort(other) <= effort(both.items)
     parallelogram(one, other)
     no_effort_is_no_movement(linear.mixed(one, 1, other, 1))
+  }
+}
+
+pub proof fn leasts_are_in_proportion(
+  cords: [Cord],
+  clamps: [Part],
+  handle: Part,
+  a: [Int],
+  times_a: Int,
+  b: [Int],
+  times_b: Int,
+) {
+  require a.size == width,
+    b.size == width,
+    a[handle.index()] * times_a == b[handle.index()] * times_b
+  require not is_stuck(cords, clamps, handle)
+  require is_least(cords, clamps, handle, a), is_least(cords, clamps, handle, b)
+  claim every i in 0..part_count { a[i] * times_a == b[i] * times_b }
+
+  (scaled_a, scaled_b) = (linear.mixed(a, times_a, a, 0), linear.mixed(b, times_b, b, 0))
+  multiple_is_least(cords, clamps, handle, scaled_a, 1, a, times_a)
+  multiple_is_least(cords, clamps, handle, scaled_b, 1, b, times_b)
+  least_is_unique(cords, clamps, handle, scaled_a, scaled_b)
+  prove every i in 0..part_count { a[i] * times_a == b[i] * times_b } by {
+    prove scaled_a[i] == scaled_b[i]
   }
 }
 

@@ -40,3 +40,33 @@ pub proof fn mixes_keep_lengths(
     prove stretch(cord, c) * times_c == stretch(cord, a) * times_a - stretch(cord, b) * times_b
   }
 }
+
+// This is `Cord.equation`, for proofs, which can't count on code to return.
+pub spec fn weights(cord: Cord) -> [Int] {
+  claim result.size == width
+  claim every x: AnyVector { product(result, x.items) == stretch(cord, x.items) }
+
+  plus_knot(plus_knot(wheel_weights(cord.wheels), cord.from), cord.to)
+}
+
+spec fn wheel_weights(wheels: [Pulley]) -> [Int] {
+  claim result.size == width
+  claim every x: AnyVector { product(result, x.items) == drawn_under(wheels, x.items) }
+
+  last = wheels.last() else return range_list(0, width).map(_ => 0)
+  linear.plus_weight(wheel_weights(wheels[..wheels.size - 1]), last.index(), 2)
+}
+
+spec fn plus_knot(others: [Int], knot: Knot) -> [Int] {
+  require others.size == width
+  claim result.size == width
+  claim every x: AnyVector {
+    product(result, x.items) == product(others, x.items) + drawn_by(knot, x.items)
+  }
+
+  match knot {
+    :part(part) => linear.plus_weight(others, part.index(), 1)
+    :hook(pulley) => linear.plus_weight(others, pulley.index(), -1)
+    :nail => others
+  }
+}

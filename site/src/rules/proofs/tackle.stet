@@ -8,24 +8,47 @@ pub proof fn has_one_result(before: Tackle, pull: Pull, one: Tackle, other: Tack
   (cords, clamps, handle) = (before.cords, pull.clamps, pull.handle)
   if not is_stuck(cords, clamps, handle) {
     (to_one, to_other) = (movement(before, one), movement(before, other))
-    scaled_one = linear.mixed(to_one, other.per_notch, to_one, 0)
-    scaled_other = linear.mixed(to_other, one.per_notch, to_other, 0)
-    motion.multiple_is_least(cords, clamps, handle, scaled_one, 1, to_one, other.per_notch)
-    motion.multiple_is_least(cords, clamps, handle, scaled_other, 1, to_other, one.per_notch)
-    motion.least_is_unique(cords, clamps, handle, scaled_one, scaled_other)
-    prove every part: Part {
-      one.drops[part.index()] * other.per_notch == other.drops[part.index()] * one.per_notch
-    } by {
-      prove scaled_one[part.index()] == scaled_other[part.index()]
-      same_move_ends_alike(
-        before.drops[part.index()],
-        before.per_notch,
-        one.drops[part.index()],
-        one.per_notch,
-        other.drops[part.index()],
-        other.per_notch,
-      )
-    }
+    motion.leasts_are_in_proportion(
+      cords,
+      clamps,
+      handle,
+      to_one,
+      unit_of(before, other),
+      to_other,
+      unit_of(before, one),
+    )
+    same_movement_ends_alike(before, one, before, other)
+  }
+}
+
+// How many of the units in `movement` make a notch.
+pub spec fn unit_of(before: Tackle, after: Tackle) -> Int { before.per_notch * after.per_notch }
+
+pub proof fn same_movement_ends_alike(
+  one: Tackle,
+  one_after: Tackle,
+  other: Tackle,
+  other_after: Tackle,
+) {
+  require look_alike(one, other)
+  require every i in 0..rigging.part_count {
+    movement(one, one_after)[i] * unit_of(other, other_after)
+      == movement(other, other_after)[i] * unit_of(one, one_after)
+  }
+
+  claim look_alike(one_after, other_after)
+
+  prove every part: Part {
+    one_after.drops[part.index()] * other_after.per_notch
+      == other_after.drops[part.index()] * one_after.per_notch
+  } by {
+    i = part.index()
+    prove one.drops[i] * other.per_notch == other.drops[i] * one.per_notch
+    prove movement(one, one_after)[i] * unit_of(other, other_after)
+      == movement(other, other_after)[i] * unit_of(one, one_after)
+    prove (one_after.drops[i] * other_after.per_notch - other_after.drops[i] * one_after.per_notch)
+        * unit_of(one, other)
+      == 0
   }
 }
 
@@ -55,10 +78,4 @@ proof fn staying_still_fits(before: Tackle, pull: Pull) {
 
   motion.stillness_is_least(before.cords, pull.clamps, pull.handle, movement(before, before))
   result_shows_room(before, pull, before)
-}
-
-proof fn same_move_ends_alike(start: Int, per_start: Int, a: Int, per_a: Int, b: Int, per_b: Int) {
-  require per_start > 0
-  require (a * per_start - start * per_a) * per_b == (b * per_start - start * per_b) * per_a
-  claim a * per_b == b * per_a
 }
