@@ -1,5 +1,5 @@
 import ./rigging { Cord, Knot, Part, Pulley }
-import ./tackle { Pull, Tackle }
+import ./tackle { Notches, Pull, Tackle }
 
 // Lists what has moved, as in "a ↓4, door ↑2".
 pub fn moves(tackle: Tackle?) -> Text {
@@ -20,4 +20,13 @@ pub fn Sketch.cords(self) -> List<Cord> {
   }
 
   cords
+}
+
+pub type HandleNumber = Int where 0 <= it < 3
+
+// Generates a pull of any handle, with few enough clamps that it often isn't jammed.
+pub data Tug { handle: HandleNumber, clamps: [Part?; 2], notches: Notches }
+
+pub fn Tug.pull(self) -> Pull {
+  Pull { handle: Part.all[@handle], clamps: @clamps.filter_map(part => part), notches: @notches }
 }
