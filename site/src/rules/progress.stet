@@ -27,10 +27,34 @@ pub type Progress {
   // The most cheeses that any visit has won here.
   pub readonly cheeses: CheeseCount = 0,
 }
+  // Cheese is only won by finishing a delivery, and is never taken away.
+  claim every method except [record] { @cheeses == old @cheeses }
+  claim every method { @cheeses >= old @cheeses }
+
+  // Only starting afresh forgives a peek, a pull from the mice or a spill, or locks the last step.
+  claim every method except [start_afresh] {
+    (@has_peeked or not old @has_peeked)
+      and (@was_corrected or not old @was_corrected)
+      and (@has_spilled or not old @has_spilled)
+      and (@is_accepted or not old @is_accepted)
+  }
+
+  // Only the mice's check can accept a rigging.
+  claim every method except [submit] { old @is_accepted or not @is_accepted }
 
 pub Progress is Json
 
-pub fn Progress.new() -> Progress { Progress {} }
+pub fn Progress.new() -> Progress {
+  claim result.is_fresh() and result.cheeses == 0
+
+  Progress {}
+}
+
+spec fn Progress.is_fresh(self) -> Bool {
+  @notebook.is_empty()
+    and @board.cords.is_empty()
+    and not (@is_accepted or @has_peeked or @was_corrected or @has_spilled)
+}
 
 // Pulls that differ only in distance teach the same thing.
 pub fn is_same_experiment(one: Pull, other: Pull) -> Bool {
@@ -62,6 +86,19 @@ pub fn Progress.submit(edit self, castle: Castle) -> Verdict {
   claim (result == :accepted) == have_same_relationships(castle.cords, old @board.cords)
   claim @is_accepted == (old @is_accepted or result == :accepted)
   claim identical(@board, old @board)
+  claim @has_peeked == old @has_peeked and @has_spilled == old @has_spilled
+
+  // The mice only add a pull when the notebook didn't show the mistake, and only that counts as
+  // help.
+  claim (result == :contradicts_notebook) == (old @disagreements(castle) > 0)
+  claim if result is :shown_wrong(pull) {
+    @notebook.first() == pull
+  } else {
+    @notebook == old @notebook
+  }
+
+  claim @was_corrected
+    == (old @was_corrected or (result is :shown_wrong(_) and not old @is_accepted))
 
   if matching.is_match(castle.cords, @board.cords) {
     @is_accepted = true
@@ -78,13 +115,27 @@ pub fn Progress.submit(edit self, castle: Castle) -> Verdict {
 }
 
 pub fn Progress.peek(edit self) {
+  claim identical(self, Progress {
+    ..old self,
+    has_peeked: old @has_peeked or not old @is_accepted,
+  })
+
   if not @is_accepted { @has_peeked = true }
 }
 
-pub fn Progress.is_box_open(self) -> Bool { @is_accepted or @has_peeked }
+pub fn Progress.is_box_open(self) -> Bool {
+  // Nobody sees the answer before they've found it, and still counts as unaided.
+  claim if result and not @is_accepted { not @has_earned(:unaided) }
+
+  @is_accepted or @has_peeked
+}
 
 // Whether a delivery that's finished now wins this cheese.
 pub fn Progress.has_earned(self, cheese: Cheese) -> Bool {
+  claim result
+    == not ((cheese == :unaided and (@has_peeked or @was_corrected))
+      or (cheese == :dry and @has_spilled))
+
   match cheese {
     :delivered => true
     :unaided => not @has_peeked and not @was_corrected
@@ -95,6 +146,15 @@ pub fn Progress.has_earned(self, cheese: Cheese) -> Bool {
 pub fn Progress.record(edit self, delivery: Delivery) {
   claim @cheeses >= old @cheeses
   claim if @cheeses != old @cheeses { @is_accepted and delivery.is_done() }
+  claim identical(self, Progress { ..old self, has_spilled: @has_spilled, cheeses: @cheeses })
+  claim @has_spilled == (old @has_spilled or delivery.is_spilled)
+
+  // Finishing wins three, less one for any help and one for any spill. The best visit counts.
+  claim if @is_accepted and delivery.is_done() {
+    for_help = if @has_peeked or @was_corrected { 1 } else { 0 }
+    for_spills = if @has_spilled { 1 } else { 0 }
+    @cheeses == max(old @cheeses, 3 - for_help - for_spills)
+  }
 
   if delivery.is_spilled { @has_spilled = true }
   if @is_accepted and delivery.is_done() {
@@ -103,7 +163,11 @@ pub fn Progress.record(edit self, delivery: Delivery) {
 }
 
 // Closes the box and clears the notebook and the pegboard. Cheese that's been won is kept.
-pub fn Progress.start_afresh(edit self) { self = Progress { cheeses: @cheeses } }
+pub fn Progress.start_afresh(edit self) {
+  claim @is_fresh() and @cheeses == old @cheeses
+
+  self = Progress { cheeses: @cheeses }
+}
 
 pub data Campaign { last_played: CastleIndex = 0, castles: Map<CastleIndex, Progress> = Map() }
 pub Campaign is Json

@@ -49,3 +49,53 @@ test "a campaign is complete when every castle has given up some cheese" {
 
   expect campaign.is_complete() and campaign.cheese_count() == 28
 }
+
+type Move = check_answer | check_guess | measure | peek | spill | finish | start_afresh
+
+fn spilled_delivery() -> Delivery {
+  var delivery = Delivery(rig("a teaspoon"), 0)
+  _ = delivery.pull(Pull { handle: :a, notches: 1 })
+  delivery
+}
+
+// The model looks back over the moves of the current visit, and keeps no flags.
+fn cheeses_for(visit: [Move]) -> Int {
+  solving = visit[..visit.find(:check_answer) else return 0]
+  guessing = solving[..solving.find(:measure) else solving.size]
+  had_help = solving.has(:peek) or guessing.has(:check_guess)
+  [true, not had_help, not visit.has(:spill)].count(is_won => is_won)
+}
+
+test "any four moves, and then a delivery, win the cheese that the rules say" {
+  (spilled, finished) = (spilled_delivery(), finished_delivery())
+  for number in 0..Move.all.size.pow(4) {
+    var progress = Progress(), visit = List<Move>(), best = 0
+    moves = List.filled_by(4, turn => Move.all[number / Move.all.size.pow(turn) % Move.all.size])
+    for move in moves + [Move.finish] {
+      visit.push(move)
+      match move {
+        :check_answer => {
+          build(edit progress, "a door, b teaspoon, b ladle")
+          expect progress.submit(castles.all[0]) == :accepted
+        }
+        :check_guess => {
+          build(edit progress, "a door")
+          expect progress.submit(castles.all[0]) != :accepted
+        }
+        :measure => progress.note(Pull { handle: :b, notches: 2 })
+        :peek => progress.peek()
+        :spill => progress.record(spilled)
+        :finish => {
+          progress.record(finished)
+          best = max(best, cheeses_for(visit))
+        }
+        :start_afresh => {
+          progress.start_afresh()
+          visit.clear()
+        }
+      }
+
+      expect progress.cheeses == best
+    }
+  }
+}
