@@ -105,6 +105,9 @@ test "a peek costs a cheese, which can be won by playing again" {
   expect cheeses_won(tab) == ["Milk delivered", "Not a drop spilled"]
 
   tab.click("Play this castle again")
+  tab.click("Cancel")
+  expect cheeses_won(tab).size == 2 and tab.count(css(".rope")) == 4
+  tab.click("Play this castle again")
   tab.click("Start afresh")
   expect tab.count(css(".rope")) == 0 and tab.count(css(".lit")) == 2
   rig_and_open(tab, answer)
@@ -119,4 +122,21 @@ test "a delivery ends if another tab starts its castle afresh" {
   wait(1s)
   expect tab.is_disabled("3. Lower the door") and tab.is_visible("Go to the pegboard")
   expect readings(tab) == "0 0 0 0 0" and tab.count(css(".rope")) == 0
+}
+
+test "a finished delivery doesn't outlast its visit, when another tab starts afresh at any step" {
+  step = each("1. Measure", "2. Rebuild")
+  answer = "A, Door; A, Wheel 1, Teaspoon; Hook 1, Teaspoon; Hook 1, Ladle"
+  tab = open_life_size()
+  tab.click("Castle 5: Three Crumb Bastion")
+  rig_and_open(tab, answer)
+  haul(tab, "A", -6)
+  tab.click(step)
+  tab.store(:local, "drawbridge", "\{}")
+  wait(1s)
+
+  rig_and_open(tab, answer)
+  expect cheeses_won(tab).is_empty() and readings(tab) == "0 0 0 0"
+  haul(tab, "A", -6)
+  expect cheeses_won(tab).size == 3 and tab.count(css(".lit")) == 3
 }

@@ -2,6 +2,7 @@
 import ./game
 import ./rules/attempt { Attempt }
 import ./rules/delivery { Delivery, is_level }
+import ./rules/progress { Cheese }
 import ./rules/rigging { Part }
 import ./rules/tackle { Notches, Pull, Tackle }
 
@@ -20,11 +21,33 @@ pub live attempt = @preview else @latest
 
 pub var delivery = new_delivery()
 
+// Cheese is won in the castle that's open, so the delivery has to be that castle's.
+tested claim @delivery.tackle.cords == game.castle.cords and @delivery.shelf == game.castle.shelf
+
+// A delivery belongs to one visit, which another tab may end while this one is at any step.
+task forget_an_old_delivery {
+  run while not game.progress.is_accepted
+
+  @delivery = new_delivery()
+}
+
+// A spill or a victory that's shown has been recorded.
+tested claim if game.progress.is_accepted and @delivery.is_spilled { game.progress.has_spilled }
+
+tested claim if game.progress.is_accepted and @delivery.is_done() {
+  game.progress.cheeses >= Cheese.all.count(cheese => game.progress.has_earned(cheese))
+}
+
 live is_delivering = game.step == :deliver
 pub live is_over = @is_delivering and (@delivery.is_spilled or @delivery.is_done())
 
 pub live start = starting_tackle()
 pub live tackle = @attempt?.after else @start
+
+// The picture has the cords that the readings come from, and in a delivery, the milk's own
+// position.
+tested claim @tackle.cords == game.cords
+tested claim if @is_delivering and @preview is none { @tackle == @delivery.tackle }
 
 pub live is_tipping = @is_delivering and not is_level(@tackle)
 pub live jammed_handle = if @attempt?.outcome == :jammed { @attempt?.pull.handle } else { none }
