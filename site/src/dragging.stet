@@ -17,6 +17,13 @@ data Drag {
 
 var drag: Drag? = none
 
+// A key, a second finger or another tab can change the clamps or the cords in the middle of a drag.
+task end_a_stale_drag {
+  restart on pulling.clamps, pulling.start
+
+  cancel()
+}
+
 pub fn grab(handle: Part, event: PointerEvent) {
   if event.button != 0 or @drag is not none or pulling.is_over { return }
   head_start = pulling.tackle.drop_of(handle).to_float() - pulling.start.drop_of(handle).to_float()

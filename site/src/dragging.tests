@@ -1,5 +1,5 @@
-import test_tabs { css, open_tab, wait }
-import ./helpers { notebook, open_life_size, point, readings, status }
+import test_tabs { BrowserTab, css, open_tab, wait }
+import ./helpers { notebook, open_life_size, point, readings, status, thread }
 
 with test_tabs
 
@@ -74,4 +74,31 @@ test "a drag that's abandoned, or brought back to rest, isn't written down" {
     expect readings(tab) == "0 0 0 0 0" and notebook(tab).is_empty()
     wait(2s)
   }
+}
+
+fn drag_a_down_three(tab: BrowserTab) {
+  point(tab, 109.0, 518.0)
+  tab.pointer_down()
+  point(tab, 109.0, 551.0)
+  expect readings(tab) == "↓3 0 ↑3 0 0"
+}
+
+test "a clamp that's put on during a drag ends it, so that a clamped part isn't shown to move" {
+  tab = open_life_size()
+  drag_a_down_three(tab)
+  tab.press_in("Clamp the door", "enter")
+  expect readings(tab) == "0 0 0 0 0"
+  tab.pointer_up()
+  expect readings(tab) == "0 0 0 0 0" and notebook(tab).is_empty()
+}
+
+test "a cord that's undone during a drag ends it, so that it moves nothing" {
+  tab = open_life_size()
+  tab.click("2. Rebuild")
+  thread(tab, "A, Door")
+  drag_a_down_three(tab)
+  tab.press_in("Undo", "enter")
+  expect readings(tab) == "0 0 0 0 0"
+  tab.pointer_up()
+  expect readings(tab) == "0 0 0 0 0"
 }

@@ -44,9 +44,10 @@ pub live is_over = @is_delivering and (@delivery.is_spilled or @delivery.is_done
 pub live start = starting_tackle()
 pub live tackle = @attempt?.after else @start
 
-// The picture has the cords that the readings come from, and in a delivery, the milk's own
-// position.
+// The readings come from the cords and clamps in the picture, and in a delivery, from where the
+// milk is.
 tested claim @tackle.cords == game.cords
+tested claim if @attempt is some(shown) { shown.pull.clamps == @clamps }
 tested claim if @is_delivering and @preview is none { @tackle == @delivery.tackle }
 
 pub live is_tipping = @is_delivering and not is_level(@tackle)
