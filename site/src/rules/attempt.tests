@@ -1,4 +1,6 @@
+import ./helpers { Sketch, moves }
 import ./notation { rig }
+import ./tackle { Notches }
 
 fn summary_of(cords: Str, pull: Pull) -> Text { Attempt(Tackle(rig(cords)), pull).summary() }
 
@@ -20,4 +22,26 @@ test "a jam says so if the handle's own clamp is to blame" {
     == "Jammed! A can't budge, so nothing moved."
   expect summary_of("a door", Pull { handle: :a, clamps: [:a], notches: 1 })
     == "Jammed! A is clamped itself, so nothing moved."
+}
+
+// The proofs only cover calls that return, so this is mostly a search for a panic.
+test "any pull on any pegboard has an answer within six notches" (
+  sketch: Sketch,
+  notches: Notches,
+  is_clamped: [Bool; 7],
+) {
+  for handle in Part.all.filter(part => part.has_handle()) {
+    for count in 0..=Part.all.size {
+      clamps = Part.all[..count].filter(part => is_clamped[part.index()])
+      attempt = Attempt(Tackle(sketch.cords()), Pull { handle, clamps, notches })
+      expect attempt.after.readings().all(drop => drop.top.abs() <= 6 * drop.bottom)
+    }
+  }
+}
+
+// A separate search for the pegboard that needs the largest numbers got no further than this one,
+// whose equations reach 41,496. Wheel 3 carries nothing, so it lets wheel 2 take up the whole pull.
+test "the hardest pegboard that's known doesn't overflow" {
+  cords = "b teaspoon, teaspoon wheel2 a, wooden_spoon wheel3 hook2, door wheel1 wooden_spoon, door hook1, wooden_spoon c"
+  expect moves(Attempt(Tackle(rig(cords)), Pull { handle: :a, notches: 6 }).after) == "a ↓6"
 }

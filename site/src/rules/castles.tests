@@ -46,6 +46,20 @@ test "every pull of a castle has room for at least one notch" {
   }
 }
 
+// A delivery adds up pulls, so its denominator divides the least common multiple of theirs. Its
+// numerators are kept small by the rulers.
+test "no delivery is long enough to need large fractions" {
+  for castle in all {
+    var multiple = 1
+    for pull in matching.every_pull(castle.parts()) {
+      after = Tackle(castle.cords).after(pull) else continue
+      multiple = multiple / multiple.gcd(after.per_notch) * after.per_notch
+    }
+
+    expect multiple < 1_000_000
+  }
+}
+
 test "no two castles have the same answer" {
   for later in 0..castle_count {
     for earlier in 0..later {

@@ -1,4 +1,5 @@
 import ./notation { rig }
+import ./rigging { Cord, Knot, Pulley }
 
 fn build(edit progress: Progress, cords: Str) {
   progress.board = Pegboard.of(rig(cords)) else panic("that doesn't fit")
@@ -96,6 +97,38 @@ test "any four moves, and then a delivery, win the cheese that the rules say" {
       }
 
       expect progress.cheeses == best
+    }
+  }
+}
+
+// Lists the castle's rigging with each cord in turn cut, or with one of its ends tied somewhere
+// else.
+fn near_misses(castle: Castle) -> List<List<Cord>> {
+  knots = castle.parts().map(part => Knot.part(part))
+    + Pulley.all.map(pulley => Knot.hook(pulley))
+    + [Knot.nail]
+  var misses = List<List<Cord>>()
+  for i, cord in castle.cords {
+    others = castle.cords[..i] + castle.cords[i + 1..]
+    misses.push(others)
+    for knot in knots {
+      misses.push(others + [Cord { ..cord, from: knot }])
+      misses.push(others + [Cord { ..cord, to: knot }])
+    }
+  }
+
+  misses
+}
+
+test "the pull that the mice add shows up in red, for every near miss of every castle" {
+  castle = castles.all[each(0..castle_count)]
+  for cords in near_misses(castle) {
+    var progress = Progress { board: Pegboard.of(cords) else panic("that doesn't fit") }
+    if progress.submit(castle) == :accepted {
+      expect matching.telling_pull(castle.parts(), castle.cords, cords) is none
+    } else {
+      expect progress.disagreements(castle) == 1
+      expect progress.submit(castle) == :contradicts_notebook
     }
   }
 }
