@@ -52,6 +52,8 @@ pub proof fn cannot_be_told_apart(
 
   has_room_too(on_one.pull, one, on_one.after, other)
   has_room_too(on_other.pull, other, on_other.after, one)
+
+  // Neither can stop sooner, since each has room for the other's pull.
   prove on_one.pull.notches == on_other.pull.notches
   move_alike(on_one.pull, one, on_one.after, other, on_other.after)
 }
@@ -119,6 +121,7 @@ pub fn agree_on(pull: Pull, one: [Cord], other: [Cord]) -> Bool {
   prove if have_same_relationships(one, other) {
     is_stuck(one, pull.clamps, pull.handle) == is_stuck(other, pull.clamps, pull.handle)
   } by {
+    // A jam in either one is a jam in the other.
     if is_stuck(one, pull.clamps, pull.handle) { jam_alike(other, one, pull.clamps, pull.handle) }
     if is_stuck(other, pull.clamps, pull.handle) { jam_alike(one, other, pull.clamps, pull.handle) }
   }

@@ -11,11 +11,9 @@ proof fn nothing_is_left_to_cancel(top: Int, bottom: Int, divisor: Int, factor: 
 
   if top / divisor % factor == 0 and bottom / divisor % factor == 0 {
     larger = divisor * factor
-    prove top == top / divisor / factor * larger
-    prove bottom == bottom / divisor / factor * larger
+
+    // That would be a common divisor that's greater than the greatest.
     prove top % larger == 0 and bottom % larger == 0
-    prove divisor < larger <= bottom
-    prove divisor % larger == 0
   }
 }
 
@@ -37,5 +35,7 @@ proof fn has_no_smaller_form(fraction: Fraction, top: Int, bottom: Int) {
   factor = fraction.bottom / bottom
   prove fraction.bottom == bottom * factor and fraction.top == top * factor
   prove fraction.top % factor == 0 and fraction.bottom % factor == 0
+
+  // A fraction in its lowest terms has no other common factor.
   prove factor == 1
 }

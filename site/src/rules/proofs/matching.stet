@@ -44,15 +44,11 @@ proof fn can_be_completed(count: Int, cords: [Cord], x: [Int]) {
     prove every cord in cords { rigging.stretch(cord, x) == 0 } by {
       rule = AnyVector { items: rigging.weights(cord) }
       prove always_holds(rule.items, cords)
-      prove product(rule.items, x) == 0
     }
 
     prove Completion { drops: x, times: 1 }.completes(count, cords, x)
   } else if obeys_rules_about(count + 1, cords, x) {
     can_be_completed(count + 1, cords, x)
-    prove every whole: Completion {
-      if whole.completes(count + 1, cords, x) { whole.completes(count, cords, x) }
-    }
   } else {
     prove every rule: AnyVector {
       if is_about_first(count + 1, rule.items)
@@ -111,7 +107,6 @@ proof fn one_rule_places_it(count: Int, cords: [Cord], rule: [Int], x: [Int]) {
     }
 
     prove is_about_first(count, earlier.items) and always_holds(earlier.items, cords)
-    prove product(earlier.items, x) == 0
     linear.product_is_linear(
       x,
       earlier.items,
@@ -130,7 +125,6 @@ proof fn one_rule_places_it(count: Int, cords: [Cord], rule: [Int], x: [Int]) {
       linear.only(count),
       product(rule, x),
     )
-    prove product(linear.only(count), other.items) == other.items[count]
   }
 }
 
@@ -138,16 +132,6 @@ proof fn one_rule_places_it(count: Int, cords: [Cord], rule: [Int], x: [Int]) {
 proof fn can_be_imitated(one: [Cord], other: [Cord], x: [Int]) {
   require x.size == width, have_same_relationships(one, other), keeps_lengths(one, x)
   claim has_completion(part_count, other, x)
-
-  seen = AnyVector { items: x }
-  prove every rule: AnyVector {
-    if is_about_first(part_count, rule.items) and always_holds(rule.items, other) {
-      product(rule.items, seen.items) == 0
-    }
-  } by {
-    prove is_about_visible_parts(rule.items)
-    prove always_holds(rule.items, one)
-  }
 
   can_be_completed(part_count, other, x)
 }
@@ -160,12 +144,6 @@ proof fn jam_alike(one: [Cord], other: [Cord], clamps: [Part], handle: Part) {
     if is_allowed(one, clamps, x.items) { x.items[handle.index()] == 0 }
   } by {
     can_be_imitated(one, other, x.items)
-    prove every twin: Completion {
-      if twin.completes(part_count, other, x.items) { x.items[handle.index()] == 0 }
-    } by {
-      y = AnyVector { items: twin.drops }
-      prove is_allowed(other, clamps, y.items)
-    }
   }
 }
 
@@ -182,7 +160,6 @@ proof fn imitation_is_least(
   require is_least(one, clamps, handle, least), imitation.completes(part_count, other, least)
   claim is_least(other, clamps, handle, imitation.drops)
 
-  prove is_allowed(other, clamps, imitation.drops)
   prove every rival: AnyVector {
     if is_allowed(other, clamps, rival.items) {
       motion.is_no_harder(imitation.drops, rival.items, handle)
@@ -256,8 +233,5 @@ proof fn has_room_too(pull: Pull, one: Tackle, one_after: Tackle, other: Tackle)
     if leads_to(other, pull, after) { tackle.is_on_rulers(after) }
   } by {
     move_alike(pull, one, one_after, other, after)
-    prove every part: Part { tackle.is_on_ruler(part, after) } by {
-      tackle.reads_the_same(part, one_after, after)
-    }
   }
 }

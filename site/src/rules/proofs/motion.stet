@@ -77,7 +77,6 @@ pub proof fn multiple_is_least(
   claim is_least(cords, clamps, handle, multiple)
 
   rigging.mixes_keep_lengths(cords, multiple, bottom, least, top, least, 0)
-  prove is_allowed(cords, clamps, multiple)
   prove every other: AnyVector {
     if is_allowed(cords, clamps, other.items) { is_no_harder(multiple, other.items, handle) }
   } by {
@@ -101,7 +100,6 @@ pub proof fn multiple_is_no_harder(
   effort_scales(multiple, bottom, one, top)
   (lead, one_lead, other_lead) =
     (multiple[handle.index()], one[handle.index()], other[handle.index()])
-  squares_are_equal(lead, bottom, one_lead, top)
   order_survives_scaling(
     effort(multiple),
     lead * lead,
@@ -130,16 +128,6 @@ pub proof fn no_harder_than_multiple(
   (lead, multiple_lead, other_lead) =
     (one[handle.index()], multiple[handle.index()], other[handle.index()])
   squares_are_equal(multiple_lead, 1, other_lead, times)
-  order_survives_scaling(
-    other_lead * other_lead,
-    effort(other),
-    multiple_lead * multiple_lead,
-    effort(multiple),
-    lead * lead,
-    effort(one),
-    1,
-    times * times,
-  )
 }
 
 proof fn squares_are_equal(a: Int, times_a: Int, b: Int, times_b: Int) {
@@ -161,16 +149,11 @@ proof fn order_survives_scaling(
   require top >= 0, bottom > 0, a * bottom == b * top, a_under * bottom == b_under * top
   require b * c_under <= c * b_under
   claim a * c_under <= c * a_under
-
-  mul_monotonic(b * c_under, c * b_under, top)
-  prove a * c_under * bottom <= c * a_under * bottom
 }
 
 proof fn no_effort_is_no_movement(drops: [Int]) {
   require drops.size == width, effort(drops) <= 0
   claim every i in 0..part_count { drops[i] == 0 }
-
-  prove every i in 0..part_count { drops[i] * drops[i] <= effort(drops) }
 }
 
 proof fn parallelogram(a: [Int], b: [Int]) {
@@ -201,8 +184,6 @@ proof fn idle_least_is_still(cords: [Cord], clamps: [Part], handle: Part, least:
   require not is_stuck(cords, clamps, handle), is_least(cords, clamps, handle, least)
   claim every i in 0..part_count { least[i] == 0 }
 
-  prove effort(least) <= 0
-
   no_effort_is_no_movement(least)
 }
 
@@ -222,7 +203,6 @@ proof fn least_is_unique(cords: [Cord], clamps: [Part], handle: Part, one: [Int]
     both = AnyVector { items: linear.mixed(one, 1, other, -1) }
     rigging.mixes_keep_lengths(cords, both.items, 1, one, 1, other, -1)
     prove is_allowed(cords, clamps, both.items)
-    prove is_no_harder(one, both.items, handle) and is_no_harder(other, both.items, handle)
     prove lead * lead > 0
     prove 4 * effort(one) <= effort(both.items) and 4 * effort(other) <= effort(both.items)
     parallelogram(one, other)
@@ -250,14 +230,4 @@ pub proof fn leasts_are_in_proportion(
   multiple_is_least(cords, clamps, handle, scaled_a, 1, a, times_a)
   multiple_is_least(cords, clamps, handle, scaled_b, 1, b, times_b)
   least_is_unique(cords, clamps, handle, scaled_a, scaled_b)
-  prove every i in 0..part_count { a[i] * times_a == b[i] * times_b } by {
-    prove scaled_a[i] == scaled_b[i]
-  }
-}
-
-pub proof fn stillness_is_least(cords: [Cord], clamps: [Part], handle: Part, drops: [Int]) {
-  require drops.size == width, every i in 0..width { drops[i] == 0 }
-  claim is_least(cords, clamps, handle, drops)
-
-  prove effort(drops) == 0
 }

@@ -43,7 +43,6 @@ pub proof fn same_movement_ends_alike(
       == other_after.drops[part.index()] * one_after.per_notch
   } by {
     i = part.index()
-    prove one.drops[i] * other.per_notch == other.drops[i] * one.per_notch
     prove movement(one, one_after)[i] * unit_of(other, other_after)
       == movement(other, other_after)[i] * unit_of(one, one_after)
     prove (one_after.drops[i] * other_after.per_notch - other_after.drops[i] * one_after.per_notch)
@@ -61,21 +60,12 @@ pub proof fn result_shows_room(before: Tackle, pull: Pull, after: Tackle) {
     if leads_to(before, pull, other) and is_on_rulers(after) { is_on_rulers(other) }
   } by {
     has_one_result(before, pull, after, other)
-    prove every part: Part { is_on_ruler(part, other) } by { reads_the_same(part, after, other) }
   }
-}
-
-pub proof fn reads_the_same(part: Part, one: Tackle, other: Tackle) {
-  require look_alike(one, other)
-  claim is_on_ruler(part, one) == is_on_ruler(part, other)
-
-  prove one.drops[part.index()] * other.per_notch == other.drops[part.index()] * one.per_notch
 }
 
 proof fn staying_still_fits(before: Tackle, pull: Pull) {
   require pull.notches == 0, is_on_rulers(before)
   claim has_room(before, pull)
 
-  motion.stillness_is_least(before.cords, pull.clamps, pull.handle, movement(before, before))
   result_shows_room(before, pull, before)
 }
