@@ -72,6 +72,8 @@ pub fn Progress.note(edit self, pull: Pull) {
 
 // Counts the notebook's pulls that have a different result on the pegboard.
 pub fn Progress.disagreements(self, castle: Castle) -> Int {
+  claim result == @notebook.count(pull => not matching.agree_on(pull, castle.cords, @board.cords))
+
   // A pegboard that's right is never marked wrong.
   claim if have_same_relationships(castle.cords, @board.cords) { result == 0 }
 
