@@ -12,6 +12,12 @@ pub fn open_life_size() -> BrowserTab {
   tab
 }
 
+pub fn open_pegboard() -> BrowserTab {
+  tab = open_life_size()
+  tab.click("2. Rebuild")
+  tab
+}
+
 // Moves the pointer to a point of the picture.
 pub fn point(tab: BrowserTab, x: F64, y: F64) { tab.point_at(css(".stage"), x, y) }
 

@@ -1,13 +1,7 @@
-import test_tabs { BrowserTab, css, open_blank_tab, wait }
-import ./helpers { listed_cords, notebook, open_life_size, point, readings, thread }
+import test_tabs { css, open_blank_tab, wait }
+import ./helpers { listed_cords, notebook, open_pegboard, point, readings, thread }
 
 with test_tabs
-
-fn open_pegboard() -> BrowserTab {
-  tab = open_life_size()
-  tab.click("2. Rebuild")
-  tab
-}
 
 test "the pegboard obeys the player's cords, and its pulls aren't written in the notebook" {
   tab = open_pegboard()

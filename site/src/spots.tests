@@ -1,0 +1,28 @@
+import test_tabs { css }
+import ./helpers { listed_cords, open_life_size, open_pegboard, point }
+
+with test_tabs
+
+test "Escape in the middle of a stroke drops the cord for good" {
+  tab = open_pegboard()
+  point(tab, 109.0, 350.0)
+  tab.pointer_down()
+  point(tab, 250.0, 120.0)
+  tab.press("escape")
+  point(tab, 418.0, 350.0)
+  tab.pointer_up()
+  expect listed_cords(tab).is_empty() and tab.count(css(".loose")) == 0
+}
+
+test "a stroke from cord C doesn't carry on into a castle that has no cord C" {
+  tab = open_life_size()
+  tab.click("Castle 4: Cheddar Barbican")
+  tab.click("2. Rebuild")
+  point(tab, 250.0, 350.0)
+  tab.pointer_down()
+  tab.press_in("Castle 1: Butter Gate", "enter")
+  tab.press_in("Go to the pegboard", "enter")
+  point(tab, 600.0, 24.0)
+  tab.pointer_up()
+  expect listed_cords(tab).is_empty() and tab.count(css(".loose")) == 0
+}
