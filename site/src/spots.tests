@@ -1,5 +1,5 @@
 import test_tabs { css }
-import ./helpers { listed_cords, open_life_size, open_pegboard, point }
+import ./helpers { listed_cords, open_life_size, open_pegboard, point, thread }
 
 with test_tabs
 
@@ -25,4 +25,32 @@ test "a stroke from cord C doesn't carry on into a castle that has no cord C" {
   point(tab, 600.0, 24.0)
   tab.pointer_up()
   expect listed_cords(tab).is_empty() and tab.count(css(".loose")) == 0
+}
+
+test "however a stroke's cord is put down, the rest of the stroke does nothing" {
+  set_time_limit(120s)
+  ways: List<(List<Text>, Bool)> = [
+    (["Drop this cord"], true),
+    (["Tie to A"], true),
+    (["Tie to Ladle"], true),
+    (["Undo"], true),
+    (["Cut cord 1"], true),
+    (["Check my rigging"], true),
+    (["1. Measure", "Go to the pegboard"], true),
+    (["Cut all"], false),
+    (["Castle 2: Halfpint Keep", "Go to the pegboard"], false),
+  ]
+  (keys, has_moved) = ways[each(0..ways.size)]
+  tab = open_pegboard()
+  thread(tab, "B, Teaspoon")
+  point(tab, 109.0, 350.0)
+  tab.pointer_down()
+  if has_moved { point(tab, 250.0, 120.0) }
+  for control in keys { tab.press_in(control, "enter") }
+  expect tab.count(css(".loose")) == 0
+
+  cords = listed_cords(tab)
+  point(tab, 418.0, 350.0)
+  tab.pointer_up()
+  expect listed_cords(tab) == cords and tab.count(css(".loose")) == 0
 }

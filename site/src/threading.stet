@@ -11,6 +11,11 @@ pub var refusal: Refusal? = none
 pub var verdict: Verdict? = none
 pub var history = undo.History<Pegboard>.new()
 
+// A cord is only held on the pegboard, and only by a part that the open castle has.
+tested claim if @in_hand is some(loose) {
+  game.step == :rebuild and if loose.from is :part(part) { game.parts.has(part) }
+}
+
 // When another tab builds, an undo would erase its work, and a pull would be of the old cords.
 task follow_other_tabs {
   restart on game.outside_changes
