@@ -4,11 +4,10 @@ import ./rules/pegboard { LooseCord, Spot }
 import ./rules/rigging { Pulley }
 import ./rules/wording
 import ./scene/layout { Layout, Point, beam_y }
-import ./threading
+import ./threading { Stroke }
 
 // This is none unless the pointer is over the picture.
 var pointer: Point? = none
-var pressed: Spot? = none
 var hovered: Spot? = none
 
 // Where along the beam a loose cord was begun. That only matters until it's tied off.
@@ -39,15 +38,15 @@ pub fn follow(scene: Layout, event: PointerEvent) {
     (at.x - center.x).abs() <= width / 2.0 and (at.y - center.y).abs() <= height / 2.0
   })
 
-  if threading.in_hand is none and @pressed is none { @nail_x = at.x }
-  if @pressed is some(start) and @hovered != start { drag_from(start, scene, at) }
+  if threading.in_hand is none and threading.stroke is none { @nail_x = at.x }
+  if threading.stroke?.start is some(start) and @hovered != start { drag_from(start, scene, at) }
 }
 
 // A drag takes in the spot where it began, and catches each wheel that it goes right over.
 fn drag_from(start: Spot, scene: Layout, at: Point) {
   if not is_held(start) { threading.touch(start) }
   if not is_held(start) {
-    @pressed = none
+    threading.set_stroke(none)
     return
   }
 
@@ -69,7 +68,7 @@ fn is_held(spot: Spot) -> Bool {
 
 // A press that ends where it began is a click, which the spot hears for itself.
 pub fn release() {
-  if @pressed is some(start)
+  if threading.stroke?.start is some(start)
       and @hovered is some(end)
       and end != start
       and is_held(start)
@@ -77,17 +76,17 @@ pub fn release() {
     threading.touch(end)
   }
 
-  @pressed = none
+  threading.set_stroke(none)
 }
 
 pub fn leave() {
   @pointer = none
-  @pressed = none
+  threading.set_stroke(none)
 }
 
 fn press(spot: Spot, event: PointerEvent) {
   if event.button != 0 { return }
-  @pressed = spot
+  threading.set_stroke(Stroke { start: spot })
   @hovered = spot
 }
 

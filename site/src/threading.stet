@@ -7,6 +7,11 @@ import ./rules/pegboard { LooseCord, Pegboard, Refusal, Spot }
 import ./rules/progress { Verdict }
 
 pub var in_hand: LooseCord? = none
+
+// A press on a spot, which may go on to drag a cord from there. It ends when the cord is put down.
+pub data Stroke { start: Spot }
+pub var stroke: Stroke? = none
+
 pub var refusal: Refusal? = none
 pub var verdict: Verdict? = none
 pub var history = undo.History<Pegboard>.new()
@@ -28,14 +33,17 @@ pub fn touch(spot: Spot) {
   settle()
   match game.progress.board.step(@in_hand, spot) {
     :holding(loose) => @in_hand = loose
-    :dropped => @in_hand = none
+    :dropped => put_down()
     :tied(board) => change(board)
     :refused(reason) => @refusal = reason
   }
 }
 
+pub fn set_stroke(next: Stroke?) { @stroke = next }
+
 pub fn put_down() {
   @in_hand = none
+  @stroke = none
   @refusal = none
   @verdict = none
 }
