@@ -1,4 +1,4 @@
-import test_tabs { BrowserTab, css, open_tab }
+import test_tabs { BrowserTab, css, open_blank_tab, open_tab }
 
 // The distances that are written under the parts, from left to right.
 pub fn readings(tab: BrowserTab) -> Text { tab.texts(css(".reading")).join(" ") }
@@ -14,6 +14,15 @@ pub fn open_life_size() -> BrowserTab {
 
 pub fn open_pegboard() -> BrowserTab {
   tab = open_life_size()
+  tab.click("2. Rebuild")
+  tab
+}
+
+pub fn open_pegboard_with_touch() -> BrowserTab {
+  tab = open_blank_tab()
+  tab.add_touch_screen()
+  tab.visit("/")
+  tab.resize(1400, 804)
   tab.click("2. Rebuild")
   tab
 }

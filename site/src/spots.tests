@@ -1,5 +1,7 @@
 import test_tabs { css }
-import ./helpers { listed_cords, open_life_size, open_pegboard, point, thread }
+import ./helpers {
+  listed_cords, open_life_size, open_pegboard, open_pegboard_with_touch, point, thread,
+}
 
 with test_tabs
 
@@ -53,4 +55,15 @@ test "however a stroke's cord is put down, the rest of the stroke does nothing" 
   point(tab, 418.0, 350.0)
   tab.pointer_up()
   expect listed_cords(tab) == cords and tab.count(css(".loose")) == 0
+}
+
+test "a second finger that brushes the picture doesn't tie off the first one's cord" {
+  tab = open_pegboard_with_touch()
+  tab.finger_down(css(".stage"), 109.0, 350.0)
+  tab.finger_move(css(".stage"), 203.0, 350.0)
+  tab.finger_down(css(".stage"), 600.0, 600.0, finger: 2)
+  tab.finger_up(finger: 2)
+  tab.finger_move(css(".stage"), 418.0, 350.0)
+  tab.finger_up()
+  expect listed_cords(tab) == ["A – Door"]
 }

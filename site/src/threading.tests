@@ -1,5 +1,5 @@
-import test_tabs { css, open_blank_tab, wait }
-import ./helpers { listed_cords, notebook, open_pegboard, point, readings, thread }
+import test_tabs { css, wait }
+import ./helpers { listed_cords, notebook, open_pegboard, open_pegboard_with_touch, point, readings, thread }
 
 with test_tabs
 
@@ -34,11 +34,7 @@ test "a cord can be dragged from spot to spot" {
 }
 
 test "one stroke of a finger takes a cord under a wheel and up to the beam" {
-  tab = open_blank_tab()
-  tab.add_touch_screen()
-  tab.visit("/")
-  tab.resize(1400, 804)
-  tab.click("2. Rebuild")
+  tab = open_pegboard_with_touch()
   tab.finger_down(css(".stage"), 203.0, 350.0)
   for (x, y) in [(300.0, 280.0), (480.0, 186.0), (486.0, 180.0), (500.0, 24.0)] {
     tab.finger_move(css(".stage"), x, y)
