@@ -67,3 +67,21 @@ test "a second finger that brushes the picture doesn't tie off the first one's c
   tab.finger_up()
   expect listed_cords(tab) == ["A – Door"]
 }
+
+test "a stroke ties the same cord, wherever a second finger lands and whenever it lifts" {
+  set_time_limit(120s)
+
+  // These are the wall, a spare wheel, an eyelet and the beam.
+  (x, y) = each((600.0, 600.0), (566.0, 184.0), (775.0, 350.0), (600.0, 24.0))
+  lifts_first = each(true, false)
+  tab = open_pegboard_with_touch()
+  tab.finger_down(css(".stage"), 109.0, 350.0)
+  tab.finger_move(css(".stage"), 203.0, 350.0)
+  tab.finger_down(css(".stage"), x, y, finger: 2)
+  tab.finger_move(css(".stage"), x + 2.0, y, finger: 2)
+  if lifts_first { tab.finger_up(finger: 2) }
+  tab.finger_move(css(".stage"), 418.0, 350.0)
+  tab.finger_up()
+  if not lifts_first { tab.finger_up(finger: 2) }
+  expect listed_cords(tab) == ["A – Door"] and tab.count(css(".loose")) == 0
+}
