@@ -28,8 +28,14 @@ fn area(scene: Layout, spot: Spot) -> (Point, F64, F64) {
   }
 }
 
+// A stroke belongs to the pointer that began it, so a second finger is ignored.
+fn is_stray(event: PointerEvent) -> Bool {
+  threading.stroke is some(stroke) and stroke.pointer_id != event.id
+}
+
 // The event has to be the whole picture's, since its width gives the scale.
 pub fn follow(scene: Layout, event: PointerEvent) {
+  if is_stray(event) { return }
   scale = layout.width / event.width
   at = Point { x: event.x * scale, y: event.y * scale }
   @pointer = at
@@ -67,7 +73,8 @@ fn is_held(spot: Spot) -> Bool {
 }
 
 // A press that ends where it began is a click, which the spot hears for itself.
-pub fn release() {
+pub fn release(event: PointerEvent) {
+  if is_stray(event) { return }
   if threading.stroke?.start is some(start)
       and @hovered is some(end)
       and end != start
@@ -79,14 +86,15 @@ pub fn release() {
   threading.set_stroke(none)
 }
 
-pub fn leave() {
+pub fn leave(event: PointerEvent) {
+  if is_stray(event) { return }
   @pointer = none
   threading.set_stroke(none)
 }
 
 fn press(spot: Spot, event: PointerEvent) {
-  if event.button != 0 { return }
-  threading.set_stroke(Stroke { start: spot })
+  if event.button != 0 or is_stray(event) { return }
+  threading.set_stroke(Stroke { start: spot, pointer_id: event.id })
   @hovered = spot
 }
 

@@ -34,10 +34,10 @@ pub view Stage() {
     }
     on.pointerup={
       dragging.release(event)
-      spots.release()
+      spots.release(event)
     }
     on.pointercancel={dragging.cancel()}
-    on.pointerleave={spots.leave()}
+    on.pointerleave={spots.leave(event)}
   >
     if @is_pegboard { <Workshop/> } else { <Kitchen/> }
     <Fridge

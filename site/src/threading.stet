@@ -9,7 +9,7 @@ import ./rules/progress { Verdict }
 pub var in_hand: LooseCord? = none
 
 // A press on a spot, which may go on to drag a cord from there. It ends when the cord is put down.
-pub data Stroke { start: Spot }
+pub data Stroke { start: Spot, pointer_id: Int }
 pub var stroke: Stroke? = none
 
 pub var refusal: Refusal? = none
