@@ -85,3 +85,14 @@ test "a stroke ties the same cord, wherever a second finger lands and whenever i
   if not lifts_first { tab.finger_up(finger: 2) }
   expect listed_cords(tab) == ["A – Door"] and tab.count(css(".loose")) == 0
 }
+
+test "a click that slips off its spot and back counts once" {
+  tab = open_pegboard()
+  thread(tab, "A")
+  point(tab, 418.0, 318.0)
+  tab.pointer_down()
+  point(tab, 418.0, 310.0)
+  point(tab, 418.0, 318.0)
+  tab.pointer_up()
+  expect listed_cords(tab) == ["A – Door"] and tab.count(css(".loose")) == 0
+}
