@@ -1,4 +1,4 @@
-import test_tabs { css }
+import test_tabs { BrowserTab, css }
 import ./helpers {
   listed_cords, open_life_size, open_pegboard, open_pegboard_with_touch, point, thread,
 }
@@ -95,4 +95,43 @@ test "a click that slips off its spot and back counts once" {
   point(tab, 418.0, 318.0)
   tab.pointer_up()
   expect listed_cords(tab) == ["A – Door"] and tab.count(css(".loose")) == 0
+}
+
+// Presses on the first point, goes through the others, and lets go.
+fn stroke(tab: BrowserTab, points: [(F64, F64)], is_finger: Bool) {
+  for i, (x, y) in points {
+    if not is_finger {
+      point(tab, x, y)
+      if i == 0 { tab.pointer_down() }
+    } else if i == 0 {
+      tab.finger_down(css(".stage"), x, y)
+    } else {
+      tab.finger_move(css(".stage"), x, y)
+    }
+  }
+
+  if is_finger { tab.finger_up() } else { tab.pointer_up() }
+}
+
+test "a stroke that ends where it began does what clicking its spots would, by mouse or finger" {
+  set_time_limit(120s)
+  is_finger = each(false, true)
+  eyelet = (109.0, 318.0)
+  above_eyelet = (109.0, 310.0)
+  wheel = (324.0, 184.0)
+  beside_wheel = (270.0, 184.0)
+
+  // Each case has the clicks before the stroke, its points, and the cord once the beam is clicked.
+  cases: List<(Text, List<(F64, F64)>, Text)> = [
+    ("", [eyelet, above_eyelet, eyelet], "A – Beam"),
+    ("Door", [eyelet, above_eyelet, eyelet], "Door – A"),
+    ("Door", [wheel, beside_wheel, wheel], "Door – Wheel 1 – Beam"),
+    ("", [eyelet, wheel, eyelet], "A – Wheel 1 – A"),
+  ]
+  (clicks, points, cord) = cases[each(0..cases.size)]
+  tab = if is_finger { open_pegboard_with_touch() } else { open_pegboard() }
+  if clicks != "" { thread(tab, clicks) }
+  stroke(tab, points, is_finger)
+  thread(tab, "Beam")
+  expect listed_cords(tab) == [cord]
 }
