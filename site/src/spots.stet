@@ -10,6 +10,9 @@ import ./threading { Stroke }
 var pointer: Point? = none
 var hovered: Spot? = none
 
+// The spot that the latest press has been dragged off, if it has. That press is no longer a click.
+var dragged_from: Spot? = none
+
 // Where along the beam a loose cord was begun. That only matters until it's tied off.
 var nail_x = layout.width / 2.0
 
@@ -50,6 +53,7 @@ pub fn follow(scene: Layout, event: PointerEvent) {
 
 // A drag takes in the spot where it began, and catches each wheel that it goes right over.
 fn drag_from(start: Spot, scene: Layout, at: Point) {
+  @dragged_from = start
   if not is_held(start) { threading.touch(start) }
   if not is_held(start) {
     threading.set_stroke(none)
@@ -72,14 +76,14 @@ fn is_held(spot: Spot) -> Bool {
   }
 }
 
-// A press that ends where it began is a click, which the spot hears for itself.
+// A drag takes in the spot where it ends, unless that would undo part of the cord.
 pub fn release(event: PointerEvent) {
   if is_stray(event) { return }
-  if threading.stroke?.start is some(start)
+  if threading.stroke is not none
+      and @dragged_from is not none
       and @hovered is some(end)
-      and end != start
-      and is_held(start)
-      and not is_held(end) {
+      and threading.in_hand is some(loose)
+      and not loose.is_undone_by(end) {
     threading.touch(end)
   }
 
@@ -96,6 +100,13 @@ fn press(spot: Spot, event: PointerEvent) {
   if event.button != 0 or is_stray(event) { return }
   threading.set_stroke(Stroke { start: spot, pointer_id: event.id })
   @hovered = spot
+  @dragged_from = none
+}
+
+// The browser also reports a click for a drag that comes back to where it began.
+fn click(spot: Spot) {
+  if @dragged_from != spot { threading.touch(spot) }
+  @dragged_from = none
 }
 
 pub view Spots(scene: Layout) {
@@ -126,7 +137,7 @@ view Target(scene: Layout, spot: Spot) {
     tabindex="0"
     aria-label={wording.spot(spot)}
     on.pointerdown={press(spot, event)}
-    on.click={threading.touch(spot)}
+    on.click={click(spot)}
     on.keydown.enter={threading.touch(spot)}
     on.keydown.space.prevent={threading.touch(spot)}
   >

@@ -1,5 +1,7 @@
 import test_tabs { css, wait }
-import ./helpers { listed_cords, notebook, open_pegboard, open_pegboard_with_touch, point, readings, thread }
+import ./helpers {
+  listed_cords, notebook, open_pegboard, open_pegboard_with_touch, point, readings, thread,
+}
 
 with test_tabs
 

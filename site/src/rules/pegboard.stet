@@ -10,6 +10,14 @@ pub type Spot = knot(Knot) | wheel(Pulley)
 // A cord that's tied at one end so far.
 pub data LooseCord { from: Knot, wheels: List<Pulley> = [] }
 
+// Whether going to this spot takes the cord out from under a wheel, or unties it.
+pub fn LooseCord.is_undone_by(self, spot: Spot) -> Bool {
+  match spot {
+    :wheel(pulley) => @wheels.has(pulley)
+    :knot(knot) => knot == @from and @wheels.is_empty()
+  }
+}
+
 pub type Pegboard { pub readonly cords: List<Cord> = [] }
   claim fits(@cords), "doesn't fit on the pegboard"
 
@@ -44,7 +52,7 @@ pub fn Pegboard.step(self, in_hand: LooseCord?, spot: Spot) -> Step {
   loose = in_hand else return @start_at(spot)
   match spot {
     :wheel(pulley) => @pass_under(loose, pulley)
-    :knot(knot) if knot == loose.from and loose.wheels.is_empty() => :dropped
+    :knot(_) if loose.is_undone_by(spot) => :dropped
     :knot(knot) => @tie_off(Cord { from: loose.from, wheels: loose.wheels, to: knot })
   }
 }
