@@ -1,5 +1,5 @@
 import test_tabs { css, open_tab }
-import ./helpers { readings, thread }
+import ./helpers { listed_cords, readings, thread }
 
 with test_tabs
 
@@ -56,6 +56,19 @@ test "damaged progress gives a fresh game" {
   tab.reload()
   tab.click("Pull A")
   expect tab.is_visible("Butter Gate") and readings(tab) == "↓4 0 ↑4 0 0"
+}
+
+test "a saved cord on a part that the castle lacks is left out, and the rest can be checked" {
+  tab = open_tab("/")
+  tab.click("2. Rebuild")
+  thread(tab, "A, Door; B, Teaspoon; B, Ladle; Beam, Hook 1")
+  saved = tab.stored(:local, "drawbridge") else panic("the pegboard is saved")
+  tab.store(:local, "drawbridge", saved.replace(`{"hook":"first"}`, `{"part":"c"}`))
+  tab.reload()
+  tab.click("2. Rebuild")
+  tab.click("Check my rigging")
+  expect tab.is_visible("Open the box")
+  expect listed_cords(tab) == ["A – Door", "B – Teaspoon", "B – Ladle"]
 }
 
 test "nothing breaks under random clicks" {
