@@ -15,7 +15,7 @@ pub table Step | label: Str {
 // How many times another tab has saved.
 pub var outside_changes = 0
 
-live saved = storage.slot("drawbridge", Campaign {}, on.outside_change: @outside_changes += 1)
+live saved = storage.slot("drawbridge", Campaign {}, from_text: Campaign.read, on.outside_change: @outside_changes += 1)
 pub live campaign = @saved.value
 
 // This is read from storage just once, so that two tabs can be in different castles.
@@ -25,6 +25,9 @@ pub var step = Step.measure
 pub live castle = castles.all[@castle_index]
 pub live parts = @castle.parts()
 pub live progress = @campaign.progress(@castle_index)
+
+// The mice can only show what's wrong with cords on the castle's own parts.
+tested claim @progress.uses_only(@parts)
 
 // The cords that are in the picture, or behind the box.
 pub live cords = if @step == :rebuild { @progress.board.cords } else { @castle.cords }

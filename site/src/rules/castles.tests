@@ -76,7 +76,7 @@ test "a rigging is refused only if some pull shows why" (
   replaced: u8,
 ) {
   castle = all[index]
-  fitting = sketch.cords().filter(cord => uses_only(cord, castle.parts()))
+  fitting = sketch.cords().filter(cord => cord.uses_only(castle.parts()))
   var guess = copy fitting
   if is_near_miss {
     guess = castle.cords
@@ -85,8 +85,4 @@ test "a rigging is refused only if some pull shows why" (
 
   telling = matching.telling_pull(castle.parts(), castle.cords, guess)
   expect (telling is none) == matching.is_match(castle.cords, guess)
-}
-
-fn uses_only(cord: Cord, parts: [Part]) -> Bool {
-  Part.all.all(part => parts.has(part) or not cord.is_tied_to(:part(part)))
 }

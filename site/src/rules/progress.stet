@@ -4,6 +4,7 @@ import ./castles { Castle, CastleIndex, castle_count }
 import ./delivery { Delivery }
 import ./matching { have_same_relationships }
 import ./pegboard { Pegboard }
+import ./rigging { Part }
 import ./tackle { Pull, Tackle }
 
 pub table Cheese | label: Str {
@@ -171,8 +172,23 @@ pub fn Progress.start_afresh(edit self) {
   self = Progress { cheeses: @cheeses }
 }
 
+// Whether every cord is tied to these parts, and every pull is one that could be made with them.
+pub fn Progress.uses_only(self, parts: [Part]) -> Bool {
+  @board.cords.all(cord => cord.uses_only(parts)) and @notebook.all(pull => pull.uses_only(parts))
+}
+
 pub data Campaign { last_played: CastleIndex = 0, castles: Map<CastleIndex, Progress> = Map() }
 pub Campaign is Json
+
+// Reads what was saved, perhaps by an older page or by hand.
+pub fn Campaign.read(text: Str) -> Campaign? {
+  claim (result is none) == (json.try_decode<Campaign>(text) is none)
+  claim if result is some(campaign) {
+    every index, progress in campaign.castles { progress.uses_only(castles.all[index].parts()) }
+  }
+
+  json.try_decode<Campaign>(text)
+}
 
 pub fn Campaign.progress(self, index: CastleIndex) -> Progress {
   @castles.get(index) else Progress()

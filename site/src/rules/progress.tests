@@ -1,3 +1,4 @@
+import ./helpers { Sketch, Tug }
 import ./notation { rig }
 import ./rigging { Cord, Knot, Pulley }
 
@@ -131,4 +132,29 @@ test "the pull that the mice add shows up in red, for every near miss of every c
       expect progress.submit(castle) == :contradicts_notebook
     }
   }
+}
+
+test "whatever pegboard and notebook were saved, a wrong rigging is shown to be wrong" (
+  index: CastleIndex,
+  sketch: Sketch,
+  tugs: [Tug; 2],
+  adds_to_answer: Bool,
+) {
+  castle = castles.all[index]
+  cords = if adds_to_answer {
+    castle.cords + [Cord { ..sketch.cords()[0], wheels: [] }]
+  } else {
+    sketch.cords()
+  }
+
+  var campaign = Campaign {}
+  campaign.castles[index] = Progress {
+    notebook: tugs.map(tug => tug.pull()),
+    board: Pegboard.of(cords) else panic("that doesn't fit"),
+  }
+
+  loaded = Campaign.read(json.encode(campaign)) else panic("what was saved can be read")
+  var progress = loaded.progress(index)
+  verdict = progress.submit(castle)
+  expect (verdict == :accepted) == (progress.disagreements(castle) == 0)
 }

@@ -16,6 +16,10 @@ pub type Notches = Int where -travel <= it <= travel
 pub data Pull { handle: Part, clamps: List<Part> = [], notches: Notches }
 pub Pull is Json
 
+pub fn Pull.uses_only(self, parts: [Part]) -> Bool {
+  @handle.has_handle() and parts.has(@handle) and @clamps.all(part => parts.has(part))
+}
+
 pub type Outcome = moved | jammed
 
 // The thing at index i has dropped by exactly `drops[i] / per_notch` notches.
