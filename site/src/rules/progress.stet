@@ -177,17 +177,44 @@ pub fn Progress.uses_only(self, parts: [Part]) -> Bool {
   @board.cords.all(cord => cord.uses_only(parts)) and @notebook.all(pull => pull.uses_only(parts))
 }
 
+fn Progress.limited_to(self, parts: [Part]) -> Progress {
+  claim result.uses_only(parts)
+  claim identical(result, Progress { ..self, notebook: result.notebook, board: result.board })
+  claim every pull in @notebook { result.notebook.has(pull) == pull.uses_only(parts) }
+  claim every cord in @board.cords { result.board.cords.has(cord) == cord.uses_only(parts) }
+
+  Progress {
+    ..self,
+    notebook: @notebook.filter(pull => pull.uses_only(parts)),
+    board: Pegboard.of(@board.cords.filter(cord => cord.uses_only(parts)))
+      else panic("fewer cords always fit"),
+  }
+}
+
 pub data Campaign { last_played: CastleIndex = 0, castles: Map<CastleIndex, Progress> = Map() }
 pub Campaign is Json
 
-// Reads what was saved, perhaps by an older page or by hand.
+// Reads what was saved, perhaps by an older page or by hand. A cord or a pull that its castle
+// couldn't have is left out, since refusing the save would lose every castle's progress.
 pub fn Campaign.read(text: Str) -> Campaign? {
   claim (result is none) == (json.try_decode<Campaign>(text) is none)
   claim if result is some(campaign) {
     every index, progress in campaign.castles { progress.uses_only(castles.all[index].parts()) }
   }
 
-  json.try_decode<Campaign>(text)
+  // Nothing else is lost.
+  claim if result is some(campaign) and json.try_decode<Campaign>(text) is some(saved) {
+    campaign.last_played == saved.last_played and every index, progress in saved.castles {
+      campaign.castles.get(index) == progress.limited_to(castles.all[index].parts())
+    }
+  }
+
+  var campaign = try json.try_decode<Campaign>(text)
+  for index, edit progress in campaign.castles {
+    progress = progress.limited_to(castles.all[index].parts())
+  }
+
+  campaign
 }
 
 pub fn Campaign.progress(self, index: CastleIndex) -> Progress {

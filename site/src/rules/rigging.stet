@@ -105,7 +105,9 @@ fn add_knot(edit weights: Vector, knot: Knot) {
 pub fn Cord.is_tied_to(self, knot: Knot) -> Bool { @from == knot or @to == knot }
 
 pub fn Cord.uses_only(self, parts: [Part]) -> Bool {
-  claim result == every part: Part { if @from == :part(part) or @to == :part(part) { parts.has(part) } }
+  claim result == every part: Part {
+    if @from == :part(part) or @to == :part(part) { parts.has(part) }
+  }
 
   Part.all.all(part => parts.has(part) or not @is_tied_to(:part(part)))
 }

@@ -45,7 +45,8 @@ pub fn Layout.drop_of(self, part: Part) -> F64 { @pose[part.index()] }
 pub fn Layout.x_of(self, part: Part) -> F64 {
   if part == :door { return 418.0 }
   neighbors = @parts.filter(other => other != :door and other.has_handle() == part.has_handle())
-  from_middle = F64(neighbors.find(part) else 0) - F64(neighbors.size - 1) / 2.0
+  place = neighbors.find(part) else panic("only the castle's own parts are drawn")
+  from_middle = F64(place) - F64(neighbors.size - 1) / 2.0
   if part.has_handle() { 156.0 + from_middle * 94.0 } else { 731.0 + from_middle * 88.0 }
 }
 
