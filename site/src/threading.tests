@@ -133,3 +133,14 @@ test "two tabs build on one pegboard without erasing each other's cords" {
   expect one.is_visible("That wheel already has a cord under it.") and one.is_disabled("Undo")
   expect listed_cords(one) == ["A – Door", "Teaspoon – Wheel 1 – Ladle"]
 }
+
+test "Cut all can still be undone after a look at another castle in another tab" {
+  (one, other) = (open_pegboard(), open_pegboard())
+  thread(one, "A, Door; B, Ladle")
+  one.click("Cut all")
+  wait(1s)
+  other.click("Castle 5: Three Crumb Bastion")
+  wait(1s)
+  one.press("ctrl+z")
+  expect listed_cords(one) == ["A – Door", "B – Ladle"]
+}
