@@ -144,3 +144,36 @@ test "Cut all can still be undone after a look at another castle in another tab"
   one.press("ctrl+z")
   expect listed_cords(one) == ["A – Door", "B – Ladle"]
 }
+
+test "what another tab does away from this pegboard leaves its undo, verdict and pull alone" {
+  set_time_limit(120s)
+  errands: List<List<Text>> = [
+    ["1. Measure", "Pull A"],
+    ["Check my rigging"],
+    ["Hint", "Peek behind the box", "Peek"],
+    ["Castle 2: Halfpint Keep", "2. Rebuild", "Tie to A", "Tie to B"],
+  ]
+  (one, other) = (open_pegboard(), open_pegboard())
+  thread(one, "A, Door; B, Teaspoon; B, Ladle; A, Beam")
+  one.click("Undo")
+  one.click("Check my rigging")
+  one.click("Pull B")
+  wait(1s)
+  for control in errands[each(0..errands.size)] { other.click(control) }
+  wait(1s)
+
+  expect not one.is_disabled("Undo") and not one.is_disabled("Redo")
+  expect one.is_visible("Open the box") and readings(one) == "0 ↓4 0 ↑4 ↑4"
+}
+
+test "a cord that another tab cuts ends this tab's undo, verdict and pull" {
+  (one, other) = (open_pegboard(), open_pegboard())
+  thread(one, "A, Door; B, Teaspoon; B, Ladle")
+  one.click("Check my rigging")
+  one.click("Pull B")
+  wait(1s)
+  other.click("Cut cord 3")
+  wait(1s)
+  expect one.is_disabled("Undo") and one.is_visible("Check my rigging")
+  expect readings(one) == "0 0 0 0 0"
+}
