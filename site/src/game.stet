@@ -12,16 +12,7 @@ pub table Step | label: Str {
   deliver      | "3. Lower the door"
 }
 
-// How many times another tab has saved.
-pub var outside_changes = 0
-
-live saved = storage.slot(
-  "drawbridge",
-  Campaign {},
-  from_text: Campaign.read,
-  on.outside_change: @outside_changes += 1,
-)
-
+live saved = storage.slot("drawbridge", Campaign {}, from_text: Campaign.read)
 pub live campaign = @saved.value
 
 // This is read from storage just once, so that two tabs can be in different castles.

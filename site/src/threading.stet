@@ -16,6 +16,9 @@ pub var refusal: Refusal? = none
 pub var verdict: Verdict? = none
 pub var history = undo.History<Pegboard>.new()
 
+// The pegboard that the history and the verdict are about.
+var known_board = game.progress.board
+
 // A cord is only held on the pegboard, and only by a part that the open castle has.
 tested claim if @in_hand is some(loose) {
   game.step == :rebuild and if loose.from is :part(part) { game.parts.has(part) }
@@ -23,8 +26,9 @@ tested claim if @in_hand is some(loose) {
 
 // When another tab builds, an undo would erase its work, and a pull would be of the old cords.
 task follow_other_tabs {
-  restart on game.outside_changes
+  run while game.progress.board != @known_board
 
+  @known_board = game.progress.board
   @history.clear()
   if game.step == :rebuild { settle() }
 }
@@ -78,6 +82,7 @@ fn change(board: Pegboard) {
 
 fn show(board: Pegboard) {
   game.set_board(board)
+  @known_board = board
   put_down()
   settle()
 }

@@ -150,7 +150,7 @@ test "what another tab does away from this pegboard leaves its undo, verdict and
   errands: List<List<Text>> = [
     ["1. Measure", "Pull A"],
     ["Check my rigging"],
-    ["Hint", "Peek behind the box", "Peek"],
+    ["3. Lower the door", "Pull A"],
     ["Castle 2: Halfpint Keep", "2. Rebuild", "Tie to A", "Tie to B"],
   ]
   (one, other) = (open_pegboard(), open_pegboard())
