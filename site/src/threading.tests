@@ -1,4 +1,4 @@
-import test_tabs { css, wait }
+import test_tabs { BrowserTab, css, wait }
 import ./helpers {
   listed_cords, notebook, open_pegboard, open_pegboard_with_touch, point, readings, thread,
 }
@@ -176,4 +176,28 @@ test "a cord that another tab cuts ends this tab's undo, verdict and pull" {
   wait(1s)
   expect one.is_disabled("Undo") and one.is_visible("Check my rigging")
   expect readings(one) == "0 0 0 0 0"
+}
+
+// Another tab ties A to the door, and this one doesn't hear of it, as when it's frozen.
+fn miss_a_cord(tab: BrowserTab) {
+  text = tab.stored(:local, "drawbridge") else panic("the pegboard is saved")
+  cord = `{"from":{"part":"a"},"to":{"part":"door"}}`
+  tab.store(
+    :local,
+    "drawbridge",
+    text.replace(`"cords":[`, `"cords":[` + cord + ","),
+    is_heard: false,
+  )
+}
+
+test "a cord that's tied in a tab that has fallen behind doesn't erase the other tab's" {
+  tab = open_pegboard()
+  thread(tab, "B, Ladle; B")
+  miss_a_cord(tab)
+  thread(tab, "Teaspoon")
+  expect listed_cords(tab) == ["A – Door", "B – Ladle"]
+
+  // The cord is still in hand, now that the player can see what it's being added to.
+  thread(tab, "Teaspoon")
+  expect listed_cords(tab) == ["A – Door", "B – Ladle", "B – Teaspoon"]
 }
