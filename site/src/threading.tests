@@ -201,3 +201,20 @@ test "a cord that's tied in a tab that has fallen behind doesn't erase the other
   thread(tab, "Teaspoon")
   expect listed_cords(tab) == ["A – Door", "B – Ladle", "B – Teaspoon"]
 }
+
+test "no control erases or judges a cord that its tab hasn't shown" {
+  set_time_limit(120s)
+  control =
+    each("Cut cord 1", "Cut all", "Undo", "Redo", "Check my rigging", "Castle 2: Halfpint Keep")
+  tab = open_pegboard()
+  thread(tab, "B, Ladle; B, Teaspoon")
+  tab.click("Undo")
+  miss_a_cord(tab)
+  tab.click(control)
+  tab.press("ctrl+z")
+
+  tab.reload()
+  tab.click("Castle 1: Butter Gate")
+  tab.click("2. Rebuild")
+  expect listed_cords(tab) == ["A – Door", "B – Ladle"] and notebook(tab).is_empty()
+}
