@@ -45,6 +45,17 @@ test "a castle is played from start to finish" {
   expect tab.count(css("nav button:first-child .lit")) == 3 and tab.count(css(".lit")) == 3
 }
 
+test "a castle can still be won when the browser has no room to save it" {
+  tab = open_life_size()
+  tab.click("Pull A")
+  tab.set_storage_full(true)
+  rig_and_open(tab, "A, Door; B, Teaspoon; B, Ladle")
+  haul(tab, "A", -6)
+  haul(tab, "B", 4)
+  expect cheeses_won(tab).size == 3
+  expect tab.has_text(css("body"), "Your changes couldn't be saved on this device.")
+}
+
 test "a tilt of a tenth of a notch spills the milk, and costs a cheese" {
   tab = open_tipsy_turret()
   haul(tab, "A", -1)

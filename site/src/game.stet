@@ -41,14 +41,19 @@ pub fn note(pull: Pull) {
   @saved.change(it => it.in_castle(index).note(pull))
 }
 
-pub fn set_board(board: Pegboard) {
-  index = @castle_index
-  @saved.change(it => it.in_castle(index).board = board)
+// Returns false if another tab has changed the pegboard unseen. Its cords are then shown instead.
+pub fn set_board(board: Pegboard) -> Bool {
+  (index, seen) = (@castle_index, copy @progress.board)
+  @saved.change(it => it.in_castle(index).rebuild(seen, board))
 }
 
-pub fn submit() -> Verdict {
-  index = @castle_index
-  @saved.change(it => it.in_castle(index).submit(castles.all[index]))
+// Returns none in the same case, since a wrong check can cost a cheese.
+pub fn submit() -> Verdict? {
+  (index, seen) = (@castle_index, copy @progress.board)
+  @saved.change(it => {
+    if it.progress(index).board != seen { return none }
+    some(it.in_castle(index).submit(castles.all[index]))
+  })
 }
 
 pub fn peek() {

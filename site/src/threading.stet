@@ -81,7 +81,7 @@ fn change(board: Pegboard) {
 }
 
 fn show(board: Pegboard) {
-  game.set_board(board)
+  if not game.set_board(board) { return }
   @known_board = board
   put_down()
   settle()

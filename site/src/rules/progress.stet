@@ -19,7 +19,7 @@ pub type CheeseCount = Int where 0 <= it <= 3
 pub type Progress {
   // The newest pull is first. Its results aren't kept, since they follow from the castle.
   pub readonly notebook: List<Pull> = [],
-  pub board: Pegboard = Pegboard(),
+  pub readonly board: Pegboard = Pegboard(),
   pub readonly is_accepted: Bool = false,
   pub readonly has_peeked: Bool = false,
   // Whether the mice have had to find a pull that shows a mistake.
@@ -39,6 +39,9 @@ pub type Progress {
       and (@has_spilled or not old @has_spilled)
       and (@is_accepted or not old @is_accepted)
   }
+
+  // Nothing else touches the player's cords.
+  claim every method except [rebuild, start_afresh] { @board == old @board }
 
   // Only the mice's check can accept a rigging.
   claim every method except [submit] { old @is_accepted or not @is_accepted }
@@ -79,6 +82,16 @@ pub fn Progress.disagreements(self, castle: Castle) -> Int {
   claim if have_same_relationships(castle.cords, @board.cords) { result == 0 }
 
   @notebook.count(pull => not matching.agree_on(pull, castle.cords, @board.cords))
+}
+
+// Replaces the pegboard, unless it's no longer the one that the player saw.
+pub fn Progress.rebuild(edit self, seen: Pegboard, next: Pegboard) -> Bool {
+  claim result == (old @board == seen)
+  claim identical(self, Progress { ..old self, board: if result { next } else { old @board } })
+
+  if @board != seen { return false }
+  @board = next
+  true
 }
 
 pub type Verdict = accepted | contradicts_notebook | shown_wrong(Pull)
