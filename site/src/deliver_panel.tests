@@ -151,3 +151,12 @@ test "a finished delivery doesn't outlast its visit, when another tab starts afr
   haul(tab, "A", -6)
   expect cheeses_won(tab).size == 3 and tab.count(css(".lit")) == 3
 }
+
+test "a click on the castle that's already open leaves its delivery where it was" {
+  tab = open_tipsy_turret()
+  tab.click("Clamp cord B")
+  haul(tab, "A", -3)
+  tab.click("Castle 6: Tipsy Turret")
+  tab.click("3. Lower the door")
+  expect readings(tab) == "↑3 0 ↓3 ↓3/2 ↓3/2"
+}
