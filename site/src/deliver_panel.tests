@@ -160,3 +160,16 @@ test "a click on the castle that's already open leaves its delivery where it was
   tab.click("3. Lower the door")
   expect readings(tab) == "↑3 0 ↓3 ↓3/2 ↓3/2"
 }
+
+test "choosing the castle or the step that's already open changes nothing, at any step" {
+  step = each("1. Measure", "2. Rebuild", "3. Lower the door")
+  tab = open_tipsy_turret()
+  tab.click(step)
+  tab.click("Clamp cord B")
+  haul(tab, "A", -3)
+  shown = tab.screen()
+  for control in ["Castle 6: Tipsy Turret", step] {
+    tab.click(control)
+    expect tab.screen() == shown
+  }
+}
