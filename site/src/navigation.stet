@@ -52,7 +52,7 @@ pub view CastlePicker() {
         aria-label="Castle {index + 1}: {castle.name}"
         title="{castle.name}, with {cheeses} of 3 cheeses"
         aria-current={index == game.castle_index}
-        on.click={go_to_castle(index)}
+        on.click={if index != game.castle_index { go_to_castle(index) }}
       >
         "{index + 1}"
         <span class="windows">
