@@ -102,3 +102,11 @@ test "a cord that's undone during a drag ends it, so that it moves nothing" {
   tab.pointer_up()
   expect readings(tab) == "0 0 0 0 0"
 }
+
+test "a pull that's made by a key during a drag ends it" {
+  tab = open_life_size()
+  drag_a_down_three(tab)
+  tab.press_in("Pull B", "enter")
+  tab.pointer_up()
+  expect readings(tab) == "0 ↓4 0 ↑4 ↑4" and notebook(tab) == ["0 | ↓4 | 0 | ↑4 | ↑4"]
+}
