@@ -2,7 +2,7 @@
 import ./controls
 import ./pulling
 import ./rules/rigging { Part }
-import ./rules/tackle { Notches, travel }
+import ./rules/tackle { Notches, Pull, travel }
 import ./scene/layout
 
 data Drag {
@@ -16,6 +16,12 @@ data Drag {
 }
 
 var drag: Drag? = none
+
+// Letting go makes the pull that's on show.
+tested claim if @drag is some(held) and held.notches is some(notches) {
+  pulling.preview?.pull
+    == pulling.start.shortened(Pull { handle: held.handle, clamps: pulling.clamps, notches })
+}
 
 // A key, a second finger or another tab can change the clamps or the cords in the middle of a drag.
 task end_a_stale_drag {

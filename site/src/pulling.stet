@@ -15,7 +15,7 @@ var latest: Attempt? = none
 pub var pull_count = 0
 
 // The pull that a drag will make if it's let go now.
-var preview: Attempt? = none
+pub var preview: Attempt? = none
 
 pub live attempt = @preview else @latest
 
