@@ -2,7 +2,7 @@
 import ./controls
 import ./pulling
 import ./rules/rigging { Part }
-import ./rules/tackle { Notches, Pull, travel }
+import ./rules/tackle { Notches, travel }
 import ./scene/layout
 
 data Drag {
@@ -19,13 +19,15 @@ var drag: Drag? = none
 
 // Letting go makes the pull that's on show.
 tested claim if @drag is some(held) and held.notches is some(notches) {
-  pulling.preview?.pull
-    == pulling.start.shortened(Pull { handle: held.handle, clamps: pulling.clamps, notches })
+  pulling.preview is some(shown)
+    and shown.pull.handle == held.handle
+    and (shown.pull.notches == notches or shown.stopped_by is not none)
 }
 
-// A key, a second finger or another tab can change the clamps or the cords in the middle of a drag.
+// In the middle of a drag, a key, a second finger or another tab can change the clamps or the
+// cords, or make another pull.
 task end_a_stale_drag {
-  restart on pulling.clamps, pulling.start
+  restart on pulling.clamps, pulling.start, pulling.pull_count
 
   cancel()
 }
