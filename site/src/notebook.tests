@@ -1,5 +1,5 @@
 import test_tabs { css, open_tab }
-import ./helpers { notebook, readings, status }
+import ./helpers { haul, notebook, readings, status }
 
 with test_tabs
 
@@ -56,4 +56,13 @@ test "each castle has its own notebook, which outlasts a reload" {
   expect notebook(tab) == ["0 | ↓4 | 0 | ↑2 | ↑2"]
   tab.click("Castle 1: Butter Gate")
   expect notebook(tab) == ["↓4 | 0 | ↑4 | 0 | clamp"]
+}
+
+test "a phone shows the whole of a measurement such as 12/5" {
+  tab = open_tab("/")
+  tab.resize(340, 740)
+  tab.click("Castle 8: Castle Gorgonzola")
+  haul(tab, "A", 6)
+  expect notebook(tab) == ["↓6 | 0 | ↑6/5 | ↑12/5 | 0 | 0 | 0"]
+  expect not tab.overflows_horizontally(css(".notebook td"))
 }
