@@ -1,5 +1,5 @@
-import test_tabs { css, open_tab }
-import ./helpers { haul, notebook, readings, status }
+import test_tabs { css, open_tab, wait }
+import ./helpers { haul, notebook, readings, status, thread }
 
 with test_tabs
 
@@ -65,4 +65,29 @@ test "a phone shows the whole of a measurement such as 12/5" {
   haul(tab, "A", 6)
   expect notebook(tab) == ["↓6 | 0 | ↑6/5 | ↑12/5 | 0 | 0 | 0"]
   expect not tab.overflows_horizontally(css(".notebook td"))
+}
+
+test "no figure is cut off or runs into another, however long it is and at any width" {
+  set_time_limit(120s)
+  tab = open_tab("/")
+  tab.click("Castle 8: Castle Gorgonzola")
+  haul(tab, "B", 6)
+  tab.click("Clamp cord B")
+  haul(tab, "A", 6)
+  tab.click("2. Rebuild")
+  thread(tab, "A, Wheel 1, Door; Hook 1, Wheel 2, Teaspoon; Hook 2, Wheel 3, Ladle; Hook 3, Wooden")
+  haul(tab, "A", 6)
+  expect readings(tab) == "↓6 0 0 ↑6/85 ↑12/85 ↑24/85 ↑48/85"
+
+  for width in [320, 360, 599, 900, 1400] {
+    tab.resize(width, 800)
+    expect not tab.overflows_horizontally(css("html, .notebook :is(td, .yours, .pulled)"))
+    boxes = tab.bounding_boxes(css(".reading"))
+    for i in 1..boxes.size { expect not boxes[i - 1].overlaps(boxes[i]) }
+
+    // Whatever doesn't fit can be scrolled to.
+    tab.scroll_by(css(".notebook table"), 500, 0)
+    wait(1s)
+    expect tab.bounding_boxes(css(".yours")).all(box => box.x + box.width <= F64(width))
+  }
 }
