@@ -1,9 +1,11 @@
-h2 { display: flex; justify-content: space-between; align-items: baseline; margin: 0 0 0.4rem; font-size: 1.1rem }
+h2 { display: flex; justify-content: space-between; align-items: baseline; gap: 0.75rem; margin: 0 0 0.4rem; font-size: 1.1rem }
 small { font: 0.8rem var(--font-sans); color: var(--muted-foreground) }
 
 .sheet { margin-inline: 0; padding-inline: 0; border-radius: 10px }
-.notebook :global(table) { width: 100%; table-layout: fixed }
-.notebook :global(:is(th, td)) { padding: 0.35rem 0.1rem; text-align: center; min-width: 0 }
+
+/* A column is as wide as its longest figure, and the sheet scrolls if they don't all fit. */
+.notebook :global(table) { width: 100%; table-layout: auto }
+.notebook :global(:is(th, td)) { padding: 0.35rem 0.15rem; text-align: center; min-width: 0; max-width: none }
 .notebook :global(:is(col, th)) { width: auto !important }
 .notebook :global(th > *) { justify-content: center }
 

@@ -26,10 +26,12 @@
 
 .name, .reading { text-anchor: middle; fill: #e3d2bd }
 .name { font: 14px var(--font-sans) }
-.reading { font: 700 22px var(--font-sans) }
+
+/* A long fraction shrinks to fit its column. */
+.reading { --size: 22px; font: 700 min(var(--size), 120px / var(--length)) var(--font-sans) }
 .reading.moved { fill: #ffd04a }
 
 @media (width < 600px) {
   .name { font-size: 17px }
-  .reading { font-size: 27px }
+  .reading { --size: 27px }
 }

@@ -117,7 +117,15 @@ view Column(part: Part) {
 
 view Reading(part: Part) {
   live drop = pulling.tackle.drop_of(part)
+  live figure = @drop.arrow_text()
 
   <text class="name" y={floor_y + 22.0}>{part.label}</text>
-  <text class="reading" class.moved={@drop.top != 0} y={floor_y + 47.0}>{@drop.arrow_text()}</text>
+  <text
+    class="reading"
+    class.moved={@drop.top != 0}
+    style.--length={@figure.char_count()}
+    y={floor_y + 47.0}
+  >
+    {@figure}
+  </text>
 }
