@@ -38,6 +38,13 @@ pub fn Pegboard.of(cords: [Cord]) -> Pegboard? {
 }
 
 pub fn Pegboard.without(self, cord_index: Int) -> Pegboard {
+  claim result.cords
+    == if 0 <= cord_index < @cords.size {
+      @cords[..cord_index] + @cords[cord_index + 1..]
+    } else {
+      @cords
+    }
+
   var kept = @cords
   if 0 <= cord_index < kept.size { _ = kept.remove(cord_index) }
   Pegboard.of(kept) else panic("fewer cords always fit")
@@ -49,6 +56,13 @@ pub type Refusal = out_of_cord | starts_at_wheel | wheel_is_taken
 pub type Step = holding(LooseCord) | tied(Pegboard) | dropped | refused(Refusal)
 
 pub fn Pegboard.step(self, in_hand: LooseCord?, spot: Spot) -> Step {
+  // Tying off adds just the cord that was in hand, and disturbs no other.
+  claim if result is :tied(board) {
+    in_hand is some(held)
+      and spot is :knot(to)
+      and board.cords == @cords + [Cord { from: held.from, wheels: held.wheels, to }]
+  }
+
   loose = in_hand else return @start_at(spot)
   match spot {
     :wheel(pulley) => @pass_under(loose, pulley)

@@ -43,6 +43,13 @@ pub type Progress {
   // Nothing else touches the player's cords.
   claim every method except [rebuild, start_afresh] { @board == old @board }
 
+  // A line only leaves the notebook for one with the same handle and clamps.
+  claim every method except [start_afresh] {
+    every earlier in old @notebook {
+      @notebook.any(kept => kept.handle == earlier.handle and kept.clamps == earlier.clamps)
+    }
+  }
+
   // Only the mice's check can accept a rigging.
   claim every method except [submit] { old @is_accepted or not @is_accepted }
 
@@ -68,7 +75,11 @@ pub fn is_same_experiment(one: Pull, other: Pull) -> Bool {
 pub fn Progress.note(edit self, pull: Pull) {
   claim identical(self, Progress { ..old self, notebook: @notebook })
   claim @notebook.first() == pull
-  claim every earlier in old @notebook { @notebook.any(kept => is_same_experiment(kept, earlier)) }
+
+  // No line is made up, and the one that this pull replaces is gone.
+  claim every line in @notebook[1..] {
+    (old @notebook).has(line) and (line.handle != pull.handle or line.clamps != pull.clamps)
+  }
 
   @notebook.retain(earlier => not is_same_experiment(earlier, pull))
   @notebook.insert(0, pull)
@@ -140,6 +151,8 @@ pub fn Progress.peek(edit self) {
 }
 
 pub fn Progress.is_box_open(self) -> Bool {
+  claim result == (@is_accepted or @has_peeked)
+
   // Nobody sees the answer before they've found it, and still counts as unaided.
   claim if result and not @is_accepted { not @has_earned(:unaided) }
 
