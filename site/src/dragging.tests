@@ -110,3 +110,15 @@ test "a pull that's made by a key during a drag ends it" {
   tab.pointer_up()
   expect readings(tab) == "0 ↓4 0 ↑4 ↑4" and notebook(tab) == ["0 | ↓4 | 0 | ↑4 | ↑4"]
 }
+
+test "a drag stops where a part would leave its ruler, and letting go makes that shorter pull" {
+  tab = open_life_size()
+  tab.click("Castle 3: Twin Spoon Tower")
+  tab.click("Clamp the ladle")
+  point(tab, 203.0, 518.0)
+  tab.pointer_down()
+  point(tab, 203.0, 573.0)
+  expect readings(tab) == "0 ↓3 0 ↑6 0"
+  tab.pointer_up()
+  expect notebook(tab) == ["0 | ↓3 | 0 | ↑6 | clamp"]
+}
