@@ -45,6 +45,15 @@ test "a castle is played from start to finish" {
   expect tab.count(css("nav button:first-child .lit")) == 3 and tab.count(css(".lit")) == 3
 }
 
+test "an empty notebook doesn't promise to write down a delivery's pulls" {
+  tab = open_life_size()
+  rig_and_open(tab, "A, Door; B, Teaspoon; B, Ladle")
+  haul(tab, "A", -2)
+  expect tab.is_visible("Pulls are written down here while you measure, but not during a delivery.")
+  tab.click("1. Measure")
+  expect tab.is_visible("Each pull on the castle is written down here.")
+}
+
 test "a castle can still be won when the browser has no room to save it" {
   tab = open_life_size()
   tab.click("Pull A")

@@ -31,6 +31,12 @@ fn heading(part: Part) -> Str {
   }
 }
 
+live empty_note = if game.step == :deliver {
+  "Pulls are written down here while you measure, but not during a delivery."
+} else {
+  "Each pull on the castle is written down here."
+}
+
 pub view Notebook() {
   live is_comparing = game.step == :rebuild and not game.cords.is_empty()
   live pulls = game.progress.notebook
@@ -65,7 +71,7 @@ pub view Notebook() {
       table={@table}
       label="Notebook"
       class="sheet"
-      empty="Each pull on the castle is written down here."
+      empty={@empty_note}
       cards={false}
     >
       view cell(line, field) {
