@@ -72,8 +72,12 @@ fn is_held_by_the_rulers(castle: Castle, pulley: Pulley) -> Bool {
 
 // The equations that every movement obeys, and that mention only the things at these indexes.
 fn equations_among(cords: [Cord], indexes: [Int]) -> List<Vector> {
+  obeyed_by(linear.solutions(rigging.equations(cords)), indexes)
+}
+
+fn obeyed_by(movements: [Vector], indexes: [Int]) -> List<Vector> {
   others = List.filled_by(width, i => i).filter(i => not indexes.has(i))
-  linear.solutions(linear.solutions(rigging.equations(cords)) + others.map(i => linear.unit(i)))
+  linear.solutions(movements + others.map(i => linear.unit(i)))
 }
 
 // Lists the rigging with its handles named in every way, and its spoons either way round.
@@ -152,4 +156,33 @@ test "swapping two handles and the spoons doesn't make a new castle" {
   expect not matching.is_match(rig(fair), twin)
   expect renamings(rig(fair)).count(cords => matching.is_match(cords, twin)) == 1
   expect Set.of(renamings(twin)).size == 12
+}
+
+// Whether any pegboard that agrees with the castle on every pull has to have its relationships.
+pub fn is_settled_by_its_pulls(castle: Castle) -> Bool {
+  seen = castle.parts().map(part => part.index())
+  var movements = List<Vector>(), reasons = List<Vector>()
+  for pull in matching.every_pull(castle.parts()) {
+    if Tackle(castle.cords).after(pull) is some(after) {
+      movements.push(after.drops)
+    } else {
+      held = equations_among(castle.cords, (pull.clamps + [pull.handle]).map(part => part.index()))
+      if held.size == 1 { reasons += held }
+    }
+  }
+
+  // The pegboard makes these movements. If they rule out every equation but the castle's, it has no
+  // others. It jams too, so where only one of the castle's could be the reason, it has that one.
+  // If the rest follow from those reasons, it has them all.
+  relationship_count = equations_among(castle.cords, seen).size
+  obeyed_by(movements, seen).size == relationship_count
+    and width - linear.solutions(reasons).size == relationship_count
+}
+
+test "some pull shows up any wrong pegboard in the ten, but not if a cord is out of reach" {
+  expect castles.all.all(castle => is_settled_by_its_pulls(castle))
+  expect not is_settled_by_its_pulls(Castle {
+    ..castles.all[0],
+    cords: rig("a door, teaspoon ladle"),
+  })
 }
