@@ -1,6 +1,7 @@
 import ./delivery { Delivery }
 import ./helpers { Sketch }
 import ./matching
+import ./mysteries
 import ./tackle { Pull, Tackle }
 
 // These were found by a separate search, which had arithmetic of its own.
@@ -39,8 +40,11 @@ test "some pull moves each part of every castle" {
   }
 }
 
+fn with_the_mysteries() -> List<Castle> { all + mysteries.numbers.map(mysteries.castle) }
+
 test "every pull of a castle has room for at least one notch" {
-  for castle in all {
+  set_time_limit(120s)
+  for castle in with_the_mysteries() {
     expect matching.every_pull(castle.parts())
       .all(pull => Tackle(castle.cords).shortened(pull) == pull)
   }
@@ -49,7 +53,8 @@ test "every pull of a castle has room for at least one notch" {
 // A delivery adds up pulls, so its denominator divides the least common multiple of theirs. Its
 // numerators are kept small by the rulers.
 test "no delivery is long enough to need large fractions" {
-  for castle in all {
+  set_time_limit(120s)
+  for castle in with_the_mysteries() {
     var multiple = 1
     for pull in matching.every_pull(castle.parts()) {
       after = Tackle(castle.cords).after(pull) else continue

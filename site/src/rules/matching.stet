@@ -98,6 +98,14 @@ fn relationships(cords: [Cord]) -> List<Vector> {
   linear.solutions(movements(cords) + no_hidden_weights())
 }
 
+// Picks a relationship for a hint. One with large weights comes of the pulleys, where a plain cord's
+// would tell the player little.
+pub fn hinted_relationship(cords: [Cord]) -> Vector? {
+  claim if result is some(rule) { is_about_visible_parts(rule) and always_holds(rule, cords) }
+
+  relationships(cords).max_by(rule => rule.sum(weight => weight.abs()))
+}
+
 fn no_hidden_weights() -> List<Vector> {
   claim every rule: AnyVector {
     solves(result, rule.items) == is_about_visible_parts(rule.items)

@@ -1,7 +1,8 @@
-// Puts pulls, cords and spots into words.
+// Puts pulls, cords, spots and relationships into words.
+import ./linear { Vector }
 import ./pegboard { Refusal, Spot, max_cords }
 import ./progress { Verdict }
-import ./rigging { Cord, Knot }
+import ./rigging { Cord, Knot, Part }
 import ./tackle { Pull }
 
 pub fn pull(pull: Pull) -> Text {
@@ -33,6 +34,28 @@ pub fn cord(cord: Cord) -> Text {
   ([knot(cord.from)] + cord.wheels.map(pulley => "Wheel {pulley.number}") + [knot(cord.to)]).join(
     " – "
   )
+}
+
+// Writes an equation such as "A − 2 × door = 0", with its first term positive.
+pub fn relationship(weights: Vector) -> Text {
+  parts = Part.all.filter(part => weights[part.index()] != 0)
+  var text = ""
+  for i, part in parts {
+    weight = weights[part.index()]
+    if i > 0 {
+      text += if (weight > 0) == (weights[parts[0].index()] > 0) { " + " } else { " − " }
+    }
+
+    if weight.abs() != 1 { text += "{weight.abs()} × " }
+    text += if part.has_handle() { part.label } else { part.name.replace("_", " ") }
+  }
+
+  "{text} = 0"
+}
+
+test relationship {
+  [0, 0, 1, 1, 0, 0, 0, 0, 0, 0]    => "C + door = 0"
+  [-2, 0, 0, 0, -1, 1, 12, 0, 0, 0] => "2 × A + teaspoon − ladle − 12 × wooden spoon = 0"
 }
 
 pub fn refusal(refusal: Refusal) -> Text {
