@@ -47,7 +47,7 @@ view Page() {
     </header>
     <main>
       <div class="frame"><Stage/></div>
-      <Panel key={game.castle_index}/>
+      <Panel key={game.open_id}/>
     </main>
     if @shows_help {
       <Help commands={commands} on.close={@shows_help = false}/>

@@ -39,8 +39,8 @@ pub view DeliverPanel() {
   <div class="row">
     if @delivery.is_done() {
       <button on.click={navigation.ask_to_replay()}>"Play this castle again"</button>
-      if game.castle_index + 1 < castle_count {
-        <button class="primary end" on.click={navigation.go_to_castle(game.castle_index + 1)}>
+      if game.open_id.next() is some(next) {
+        <button class="primary end" on.click={navigation.go_to_castle(next)}>
           "Next castle"
         </button>
       }
@@ -76,7 +76,7 @@ view Victory() {
       </li>
     }
   </ul>
-  if game.campaign.is_complete() {
+  if game.open_id is :named(_) and game.campaign.is_complete() {
     <p>
       "That's every castle in the kitchen, with {game.campaign.cheese_count()} of {3 * castle_count} cheeses."
     </p>

@@ -1,14 +1,7 @@
 import test_tabs { BrowserTab, css, wait }
-import ./helpers { haul, notebook, open_life_size, point, readings, status, thread }
+import ./helpers { haul, notebook, open_life_size, point, readings, rig_and_open, status }
 
 with test_tabs
-
-fn rig_and_open(tab: BrowserTab, cords: Str) {
-  tab.click("2. Rebuild")
-  thread(tab, cords)
-  tab.click("Check my rigging")
-  tab.click("Open the box")
-}
 
 fn open_tipsy_turret() -> BrowserTab {
   tab = open_life_size()

@@ -5,6 +5,15 @@ pub fn readings(tab: BrowserTab) -> Text { tab.texts(css(".reading")).join(" ") 
 
 pub fn status(tab: BrowserTab) -> Text { tab.texts(css(".controls [role=status]")).join("") }
 
+pub fn castle_name(tab: BrowserTab) -> Text { tab.texts(css(".task h2")).join("") }
+
+pub fn open_with_save(saved: Str, address: Str = "/") -> BrowserTab {
+  tab = open_blank_tab()
+  tab.store(:local, "drawbridge", saved)
+  tab.visit(address)
+  tab
+}
+
 // Opens the page at a size where one pixel is one unit of the picture.
 pub fn open_life_size() -> BrowserTab {
   tab = open_tab("/")
@@ -43,6 +52,13 @@ pub fn thread(tab: BrowserTab, cords: Str) {
     name = spot.trim()
     tab.click(if name.starts_with("Wheel") { "Pass under {name}" } else { "Tie to {name}" })
   }
+}
+
+pub fn rig_and_open(tab: BrowserTab, cords: Str) {
+  tab.click("2. Rebuild")
+  thread(tab, cords)
+  tab.click("Check my rigging")
+  tab.click("Open the box")
 }
 
 pub fn listed_cords(tab: BrowserTab) -> List<Text> {

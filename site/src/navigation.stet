@@ -4,11 +4,12 @@ import ./animation
 import ./dragging
 import ./game { Step }
 import ./pulling
-import ./rules/castles { CastleIndex }
+import ./rules/castle_id { CastleId }
+import ./rules/castles
 import ./threading
 
-pub fn go_to_castle(index: CastleIndex) {
-  game.open_castle(index)
+pub fn go_to_castle(id: CastleId) {
+  game.open_castle(id)
   threading.reset()
   pulling.reset()
   go_to_step(:measure)
@@ -27,7 +28,7 @@ pub fn go_to_step(step: Step) {
 task leave_a_locked_step {
   run while game.step == :deliver and not game.progress.is_accepted
 
-  go_to_castle(game.castle_index)
+  go_to_castle(game.open_id)
 }
 
 pub action ask_to_replay() {
@@ -39,20 +40,21 @@ pub action ask_to_replay() {
     accept: "Start afresh",
   ) {
     game.start_afresh()
-    go_to_castle(game.castle_index)
+    go_to_castle(game.open_id)
   }
 }
 
 pub view CastlePicker() {
   <nav aria-label="Castles">
     for index, castle in castles.all key index {
-      cheeses = game.campaign.progress(index).cheeses
+      id = CastleId.named(index)
+      cheeses = game.campaign.progress(id).cheeses
       <button
         class="plain"
         aria-label="Castle {index + 1}: {castle.name}"
         title="{castle.name}, with {cheeses} of 3 cheeses"
-        aria-current={index == game.castle_index}
-        on.click={if index != game.castle_index { go_to_castle(index) }}
+        aria-current={id == game.open_id}
+        on.click={if id != game.open_id { go_to_castle(id) }}
       >
         "{index + 1}"
         <span class="windows">

@@ -51,7 +51,7 @@ pub view Stage() {
     if @is_pegboard {
       <PlayersRigging/>
     } else {
-      <MicesRigging key={game.castle_index}/>
+      <MicesRigging key={game.open_id}/>
     }
     if @is_untouched { <Invitation x={@scene.x_of(:a)}/> }
     if pulling.jammed_handle is some(handle) {

@@ -1,8 +1,10 @@
 // What the player has done so far, which is kept between visits.
 import json { Json }
+import ./castle_id { CastleId }
 import ./castles { Castle, CastleIndex, castle_count }
 import ./delivery { Delivery }
 import ./matching { have_same_relationships }
+import ./mysteries { MysteryNumber }
 import ./pegboard { Pegboard }
 import ./rigging { Part }
 import ./tackle { Pull, Tackle }
@@ -217,7 +219,15 @@ fn Progress.limited_to(self, parts: [Part]) -> Progress {
   }
 }
 
-pub data Campaign { last_played: CastleIndex = 0, castles: Map<CastleIndex, Progress> = Map() }
+// The mysteries have fields of their own, so that a page from before them can still read the rest.
+pub data Campaign {
+  last_played: CastleIndex = 0,
+  castles: Map<CastleIndex, Progress> = Map(),
+  // This is none if one of the ten has been opened since.
+  last_mystery: MysteryNumber? = none,
+  mysteries: Map<MysteryNumber, Progress> = Map(),
+}
+
 pub Campaign is Json
 
 // Reads what was saved, perhaps by an older page or by hand. A cord or a pull that its castle
@@ -228,10 +238,22 @@ pub fn Campaign.read(text: Str) -> Campaign? {
     every index, progress in campaign.castles { progress.uses_only(castles.all[index].parts()) }
   }
 
+  claim if result is some(campaign) {
+    every number, progress in campaign.mysteries {
+      progress.uses_only(mysteries.castle(number).parts())
+    }
+  }
+
   // Nothing else is lost.
   claim if result is some(campaign) and json.try_decode<Campaign>(text) is some(saved) {
     campaign.last_played == saved.last_played and every index, progress in saved.castles {
       campaign.castles.get(index) == progress.limited_to(castles.all[index].parts())
+    }
+  }
+
+  claim if result is some(campaign) and json.try_decode<Campaign>(text) is some(saved) {
+    campaign.last_mystery == saved.last_mystery and every number, progress in saved.mysteries {
+      campaign.mysteries.get(number) == progress.limited_to(mysteries.castle(number).parts())
     }
   }
 
@@ -240,17 +262,49 @@ pub fn Campaign.read(text: Str) -> Campaign? {
     progress = progress.limited_to(castles.all[index].parts())
   }
 
+  for number, edit progress in campaign.mysteries {
+    progress = progress.limited_to(mysteries.castle(number).parts())
+  }
+
   campaign
 }
 
-pub fn Campaign.progress(self, index: CastleIndex) -> Progress {
-  @castles.get(index) else Progress()
+pub fn Campaign.last_opened(self) -> CastleId {
+  if @last_mystery is some(number) { :mystery(number) } else { :named(@last_played) }
 }
 
-pub fn Campaign.in_castle(edit self, index: CastleIndex) -> edit Progress {
-  @castles.get_or_insert(index, Progress())
+pub fn Campaign.open(edit self, id: CastleId) {
+  claim @last_opened() == id
+  claim identical(@castles, old @castles) and identical(@mysteries, old @mysteries)
+
+  match id {
+    :named(index) => {
+      @last_played = index
+      @last_mystery = none
+    }
+    :mystery(number) => @last_mystery = number
+  }
 }
 
+pub fn Campaign.progress(self, id: CastleId) -> Progress {
+  match id {
+    :named(index) => @castles.get(index) else Progress()
+    :mystery(number) => @mysteries.get(number) else Progress()
+  }
+}
+
+pub fn Campaign.in_castle(edit self, id: CastleId) -> edit Progress {
+  match id {
+    :named(index) => @castles.get_or_insert(index, Progress())
+    :mystery(number) => @mysteries.get_or_insert(number, Progress())
+  }
+}
+
+pub fn Campaign.mystery_cheese_count(self) -> Int {
+  @mysteries.values().sum(progress => progress.cheeses)
+}
+
+// This and `is_complete` are about the ten alone.
 pub fn Campaign.cheese_count(self) -> Int { @castles.values().sum(progress => progress.cheeses) }
 
 pub fn Campaign.is_complete(self) -> Bool {

@@ -52,6 +52,14 @@ test "a campaign is complete when every castle has given up some cheese" {
   expect campaign.is_complete() and campaign.cheese_count() == 28
 }
 
+test "the ten and the mysteries are counted apart" {
+  var campaign = Campaign {}
+  for number in mysteries.numbers { campaign.in_castle(:mystery(number)).cheeses = 3 }
+  for index in 0..9 { campaign.in_castle(:named(index)).cheeses = 2 }
+  expect campaign.mystery_cheese_count() == 300 and campaign.cheese_count() == 18
+  expect not campaign.is_complete()
+}
+
 type Move = check_answer | check_guess | measure | peek | spill | finish | start_afresh
 
 fn spilled_delivery() -> Delivery {
@@ -122,7 +130,14 @@ fn near_misses(castle: Castle) -> List<List<Cord>> {
 }
 
 test "the pull that the mice add shows up in red, for every near miss of every castle" {
-  castle = castles.all[each(0..castle_count)]
+  expect_near_misses_shown(castles.all[each(0..castle_count)])
+}
+
+test "the pull that the mice add shows up in red, for every near miss of every mystery" {
+  expect_near_misses_shown(mysteries.castle(each(1..=mysteries.mystery_count)))
+}
+
+fn expect_near_misses_shown(castle: Castle) {
   for cords in near_misses(castle) {
     var progress = Progress { board: Pegboard.of(cords) else panic("that doesn't fit") }
     if progress.submit(castle) == :accepted {
@@ -135,26 +150,28 @@ test "the pull that the mice add shows up in red, for every near miss of every c
 }
 
 test "whatever pegboard and notebook were saved, a wrong rigging is shown to be wrong" (
-  index: CastleIndex,
+  id: CastleId,
   sketch: Sketch,
   tugs: [Tug; 2],
   adds_to_answer: Bool,
 ) {
-  castle = castles.all[index]
+  castle = id.castle()
   cords = if adds_to_answer {
-    castle.cords + [Cord { ..sketch.cords()[0], wheels: [] }]
+    // If the answer uses every cord, the extra one takes the place of its last.
+    castle.cords[..min(castle.cords.size, pegboard.max_cords - 1)]
+      + [Cord { ..sketch.cords()[0], wheels: [] }]
   } else {
     sketch.cords()
   }
 
   var campaign = Campaign {}
-  campaign.castles[index] = Progress {
+  campaign.in_castle(id) = Progress {
     notebook: tugs.map(tug => tug.pull()),
     board: Pegboard.of(cords) else panic("that doesn't fit"),
   }
 
   loaded = Campaign.read(json.encode(campaign)) else panic("what was saved can be read")
-  var progress = loaded.progress(index)
+  var progress = loaded.progress(id)
   verdict = progress.submit(castle)
   expect (verdict == :accepted) == (progress.disagreements(castle) == 0)
 }
