@@ -1,4 +1,4 @@
-import test_tabs { BrowserTab, css, open_blank_tab, open_tab }
+import test_tabs { BrowserTab, css, open_blank_tab, open_tab, role }
 
 // The distances that are written under the parts, from left to right.
 pub fn readings(tab: BrowserTab) -> Text { tab.texts(css(".reading")).join(" ") }
@@ -6,6 +6,11 @@ pub fn readings(tab: BrowserTab) -> Text { tab.texts(css(".reading")).join(" ") 
 pub fn status(tab: BrowserTab) -> Text { tab.texts(css(".controls [role=status]")).join("") }
 
 pub fn castle_name(tab: BrowserTab) -> Text { tab.texts(css(".task h2")).join("") }
+
+pub fn choose_mystery(tab: BrowserTab, number: Int) {
+  tab.click("Mystery")
+  tab.click(role(:button, "Mystery castle {number}"))
+}
 
 pub fn open_with_save(saved: Str, address: Str = "/") -> BrowserTab {
   tab = open_blank_tab()

@@ -3,10 +3,12 @@ import widgets/dialog
 import ./animation
 import ./dragging
 import ./game { Step }
+import ./mystery_list { MysteryList }
 import ./pulling
 import ./rules/castle_id { CastleId }
 import ./rules/castles
 import ./threading
+import ./tower { Tower }
 
 pub fn go_to_castle(id: CastleId) {
   game.open_castle(id)
@@ -44,23 +46,39 @@ pub action ask_to_replay() {
   }
 }
 
+fn choose(id: CastleId) {
+  if id != game.open_id { go_to_castle(id) }
+}
+
 pub view CastlePicker() {
+  var shows_mysteries = false
+
   <nav aria-label="Castles">
     for index, castle in castles.all key index {
-      id = CastleId.named(index)
-      cheeses = game.campaign.progress(id).cheeses
-      <button
-        class="plain"
+      <Tower
+        castle={:named(index)}
+        number={index + 1}
+        name={castle.name}
         aria-label="Castle {index + 1}: {castle.name}"
-        title="{castle.name}, with {cheeses} of 3 cheeses"
-        aria-current={id == game.open_id}
-        on.click={if id != game.open_id { go_to_castle(id) }}
-      >
-        "{index + 1}"
-        <span class="windows">
-          for window in 1..=3 { <i class.lit={window <= cheeses}></i> }
-        </span>
-      </button>
+        on.click={choose(:named(index))}
+      />
     }
+    <button
+      class="mystery"
+      class.primary={game.open_id is :mystery(_)}
+      aria-haspopup="dialog"
+      on.click={@shows_mysteries = true}
+    >
+      "Mystery"
+    </button>
   </nav>
+  if @shows_mysteries {
+    <MysteryList
+      on.pick={
+        @shows_mysteries = false
+        choose(:mystery(value))
+      }
+      on.close={@shows_mysteries = false}
+    />
+  }
 }

@@ -1,5 +1,11 @@
-import test_tabs { BrowserTab, css }
-import ./helpers { castle_name, haul, open_with_save, readings, rig_and_open }
+import test_tabs { BrowserTab, css, open_tab, role }
+import ./helpers {
+  castle_name, choose_mystery, haul, listed_cords, notebook, open_with_save, readings, rig_and_open,
+  thread,
+}
+import ./rules/fairness
+import ./rules/mysteries { MysteryNumber }
+import ./rules/wording
 
 with test_tabs
 
@@ -34,4 +40,118 @@ test "the ten are finished without a mystery, and lead on to the first of those"
   expect readings(tab) == "↑2 ↓6 ↑6 ↓6 ↑2 ↑2"
   expect tab.texts(css(".cheeses li:not(.missed)")) == ["Milk delivered", "Solved unaided"]
   expect not tab.has_text(css(".outcome"), "of 30 cheeses.")
+}
+
+// Ties the mice's cords in the opposite order, each from its other end, and delivers the milk.
+fn win_backward(tab: BrowserTab, number: MysteryNumber, delivery: Str) {
+  spots = mysteries.castle(number).cords.map(wording.cord).join(",").replace(" – ", ",")
+  rig_and_open(tab, spots.split(',').list().reversed().join(","))
+  for pull in fairness.pulls(delivery) {
+    for part in pull.clamps { tab.click("Clamp {part.noun}") }
+    haul(tab, pull.handle.label, pull.notches)
+    for part in pull.clamps { tab.click("Clamp {part.noun}") }
+  }
+}
+
+test "the first and last mysteries of each size are won, and count only among the mysteries" {
+  set_time_limit(5m)
+  tab = open_tab("/")
+  for (number, pulleys, delivery) in [
+    (1, 1, "c -6, b 6"),
+    (10, 1, "a -6, c 6"),
+    (11, 2, "a -4, a -2 b teaspoon"),
+    (50, 2, "b 3 door, b -6 a teaspoon, b 6 door, b -6 a teaspoon"),
+    (51, 3, "a -4 b, a -1 teaspoon ladle"),
+    (100, 3, "c -3, b 6 door, b -6 wooden_spoon, b -6 wooden_spoon"),
+  ] {
+    if number is 11 | 51 { tab.click("Next castle") } else { choose_mystery(tab, number) }
+    expect castle_name(tab) == "Mystery castle {number}"
+    win_backward(tab, number, delivery)
+    expect tab.count(css(".block")) == pulleys and tab.count(css(".cheeses li:not(.missed)")) == 3
+    expect tab.is_visible("Next castle") == (number < 100)
+  }
+
+  tab.click("Mystery")
+  expect tab.is_visible("18 of 300 cheeses") and tab.count(css("nav .lit")) == 0
+  expect tab.texts(css(".tower:has(.lit:last-child)")) == ["1", "10", "11", "50", "51", "100"]
+}
+
+// The page wrote this before it had any mysteries.
+const old_save = `{"last_played":2,"castles":[[0,{"notebook":[],"board":{"cords":[`
+  + `{"from":{"part":"a"},"wheels":[],"to":{"part":"door"}},`
+  + `{"from":{"part":"b"},"wheels":[],"to":{"part":"teaspoon"}},`
+  + `{"from":{"part":"b"},"wheels":[],"to":{"part":"ladle"}}]},`
+  + `"is_accepted":true,"has_peeked":false,"was_corrected":false,"has_spilled":false,"cheeses":3}],`
+  + `[2,{"notebook":[{"handle":"b","clamps":["ladle"],"notches":2}],"board":{"cords":[`
+  + `{"from":{"part":"a"},"wheels":[],"to":{"part":"door"}},`
+  + `{"from":{"hook":"first"},"wheels":[],"to":{"part":"b"}}]},`
+  + `"is_accepted":false,"has_peeked":false,"was_corrected":false,"has_spilled":false,"cheeses":0}]]}`
+
+test "an old save opens whole, and mystery 3 is kept apart from castle 3" {
+  set_time_limit(120s)
+  tab = open_with_save(old_save)
+  expect castle_name(tab) == "Twin Spoon Tower"
+  tab.click("Mystery")
+  expect tab.is_visible("0 of 300 cheeses")
+  for control in ["Mystery castle 3", "Hint", "Peek behind the box", "Peek", "2. Rebuild"] {
+    tab.click(control)
+  }
+
+  thread(tab, "C, Ladle")
+
+  tab.reload()
+  expect castle_name(tab) == "Mystery castle 3" and tab.count(css(".lifted")) == 1
+  tab.click("2. Rebuild")
+  expect listed_cords(tab) == ["C – Ladle"] and notebook(tab).is_empty()
+
+  tab.click("Castle 3: Twin Spoon Tower")
+  expect notebook(tab) == ["0 | ↓2 | 0 | ↑4 | clamp"] and tab.count(css(".lifted")) == 0
+  tab.click("2. Rebuild")
+  expect listed_cords(tab) == ["A – Door", "Hook 1 – B"]
+  expect tab.count(css("nav button:first-child .lit")) == 3 and tab.count(css(".lit")) == 3
+}
+
+test "a mystery can be chosen by keyboard" {
+  tab = open_tab("/")
+  tab.press_in("Mystery", "enter")
+  for key in ["tab", "tab", "home", "left", "up", "down", "down", "right", "enter"] {
+    tab.press(key)
+  }
+
+  expect castle_name(tab) == "Mystery castle 22" and tab.is_focused("Mystery")
+  for key in ["space", "tab", "tab", "end", "right", "down", "up", "left", "space"] {
+    tab.press(key)
+  }
+
+  expect castle_name(tab) == "Mystery castle 89"
+  tab.press("enter")
+  expect tab.texts(css(".tower[aria-current=true]")) == ["89"]
+  tab.press("escape")
+  expect tab.count(css("dialog")) == 0 and castle_name(tab) == "Mystery castle 89"
+}
+
+test "choosing the mystery that's already open changes nothing" {
+  tab = open_tab("/")
+  choose_mystery(tab, 12)
+  for control in ["2. Rebuild", "Tie to A", "Tie to Door", "Clamp cord B", "Pull A"] {
+    tab.click(control)
+  }
+
+  shown = tab.screen()
+  choose_mystery(tab, 12)
+  expect tab.screen() == shown
+}
+
+test "all hundred mysteries can be reached, at any width" {
+  set_time_limit(120s)
+  tab = open_tab("/")
+  for width in [320, 360, 420, 480, 900] {
+    tab.resize(width, 568)
+    tab.click("Mystery")
+    boxes = tab.bounding_boxes(css("dialog .tower"))
+    expect boxes.size == 100 and boxes.all(box => box.x >= 0.0 and box.x + box.width <= F64(width))
+    expect not tab.overflows_horizontally(css("html, dialog, nav, .tower, .mystery"))
+    tab.click(role(:button, "Mystery castle 100"))
+    expect castle_name(tab) == "Mystery castle 100" and not tab.overflows_horizontally(css("html"))
+  }
 }

@@ -9,9 +9,11 @@ pub type MysteryNumber = Int where 1 <= it <= mystery_count
 
 pub const numbers: List<MysteryNumber> = List.filled_by(mystery_count, i => i + 1)
 
+pub fn name(number: MysteryNumber) -> Text { "Mystery castle {number}" }
+
 pub fn castle(number: MysteryNumber) -> Castle {
   (cords, shelf) = plan(number)
-  var built = Castle { name: "Mystery castle {number}", hint: "", cords: rig(cords), shelf }
+  var built = Castle { name: name(number), hint: "", cords: rig(cords), shelf }
   built.hint = hint_for(built)
   built
 }
