@@ -1,6 +1,6 @@
 .panel { display: grid; grid-template-columns: minmax(0, 1fr); gap: 0.8rem }
 .task { padding: 0.7rem 0.9rem 0.8rem; border: 1px solid var(--border); border-radius: 14px; background: var(--card) }
-.hint { margin: 0.4rem 0 0.2rem; padding: 0.5rem 0.7rem; border-radius: 8px; background: light-dark(#fff3c9, #463a1c) }
+.hint { margin: 0.4rem 0 0.2rem; padding: 0.5rem 0.7rem; border-radius: 8px; background: light-dark(#fff3c9, #463a1c); white-space: pre-line }
 header { display: flex; align-items: center; justify-content: space-between }
 h2 { margin: 0; font-size: 1.25rem }
 .task :global([role="tab"]) { flex: 1 1 auto; justify-content: center }

@@ -22,7 +22,7 @@ fn hint_for(built: Castle) -> Text {
   cords = built.cords.size.with_noun("cord", "cords")
   pulleys = built.pulley_count().with_noun("pulley", "pulleys")
   rule = matching.hinted_relationship(built.cords) else panic("every castle has a relationship")
-  "The mice used {cords} and {pulleys}. With ↓ as plus and ↑ as minus, {wording.relationship(rule)}."
+  "The mice used {cords} and {pulleys}. With ↓ as plus and ↑ as minus:\n{wording.relationship(rule)}."
 }
 
 // Each castle's cords and shelf. Links and saves name a castle by its number, so never change a

@@ -49,13 +49,13 @@ test "a number means the same castle for good" {
 
 test "a hint counts the cords and the pulleys, and gives an equation" {
   expect castle(1).hint
-    == "The mice used 4 cords and 1 pulley. With ↓ as plus and ↑ as minus, 2 × A + B + teaspoon = 0."
+    == "The mice used 4 cords and 1 pulley. With ↓ as plus and ↑ as minus:\n2 × A + B + teaspoon = 0."
   expect castle(100).hint.starts_with("The mice used 6 cords and 3 pulleys. ")
 }
 
 // Reads a hint's equation back, as a player would.
 fn terms(hint: Str) -> List<(Int, Part)> {
-  sum = hint.cut_text("as minus, ").1?.strip_suffix(" = 0.") else panic("there's no equation")
+  sum = hint.cut_text("as minus:\n").1?.strip_suffix(" = 0.") else panic("there's no equation")
   sum.replace(" − ", " + -").split_text(" + ").list().map(term => {
     (sign, unsigned) = if term.starts_with("-") { (-1, term[1..]) } else { (1, term) }
     (first, rest) = unsigned.cut_text(" × ")
@@ -75,8 +75,8 @@ fn is_true_of(built: Castle, hint: Str) -> Bool {
 
 test "every hint's equation holds after every pull" {
   set_time_limit(120s)
-  expect is_true_of(castle(1), "as minus, C + door = 0.")
-  expect not is_true_of(castle(1), "as minus, A + door = 0.")
+  expect is_true_of(castle(1), "as minus:\nC + door = 0.")
+  expect not is_true_of(castle(1), "as minus:\nA + door = 0.")
   expect numbers.filter(number => not is_true_of(castle(number), castle(number).hint)) == []
 }
 
