@@ -23,6 +23,11 @@ fn move_focus(from: MysteryNumber, event: KeyEvent) {
   if MysteryNumber.of(to) is some(number) { Window.focus("tower-{number}") }
 }
 
+fn surprise() -> MysteryNumber {
+  choices = game.campaign.surprises(game.open_id)
+  choices[Random.below(choices.size)]
+}
+
 pub view MysteryList(on.pick: MysteryNumber, on.close) {
   <dialog.Dialog class="mysteries" aria-label="Mystery castles" on.close={on.close()}>
     <header>
@@ -31,7 +36,12 @@ pub view MysteryList(on.pick: MysteryNumber, on.close) {
         <Icon name={icons.x}/>
       </button>
     </header>
-    <p class="total">"{game.campaign.mystery_cheese_count()} of {3 * mystery_count} cheeses"</p>
+    <div class="row">
+      <p>"{game.campaign.mystery_cheese_count()} of {3 * mystery_count} cheeses"</p>
+      <button class="primary end" autofocus on.click={on.pick(surprise())}>
+        <Icon name={icons.dices}/>"Surprise me"
+      </button>
+    </div>
     <div class="towers" style.--columns={columns}>
       for number in mysteries.numbers {
         <Tower

@@ -114,14 +114,10 @@ test "an old save opens whole, and mystery 3 is kept apart from castle 3" {
 test "a mystery can be chosen by keyboard" {
   tab = open_tab("/")
   tab.press_in("Mystery", "enter")
-  for key in ["tab", "tab", "home", "left", "up", "down", "down", "right", "enter"] {
-    tab.press(key)
-  }
+  for key in ["tab", "home", "left", "up", "down", "down", "right", "enter"] { tab.press(key) }
 
   expect castle_name(tab) == "Mystery castle 22" and tab.is_focused("Mystery")
-  for key in ["space", "tab", "tab", "end", "right", "down", "up", "left", "space"] {
-    tab.press(key)
-  }
+  for key in ["space", "tab", "end", "right", "down", "up", "left", "space"] { tab.press(key) }
 
   expect castle_name(tab) == "Mystery castle 89"
   tab.press("enter")
@@ -154,4 +150,34 @@ test "all hundred mysteries can be reached, at any width" {
     tab.click(role(:button, "Mystery castle 100"))
     expect castle_name(tab) == "Mystery castle 100" and not tab.overflows_horizontally(css("html"))
   }
+}
+
+fn save_at_mystery_12(unwon: [Int]) -> Text {
+  won = mysteries.numbers.filter(number => not unwon.has(number))
+  entries = won.map(number => "[{number},\{\"cheeses\":1}]").join(",")
+  "\{\"last_mystery\":12,\"mysteries\":[{entries}]}"
+}
+
+test "a surprise is a mystery that has no cheese and isn't open" {
+  tab = open_with_save(save_at_mystery_12([12, 80]))
+  for number in [80, 12, 80, 12] {
+    tab.press_in("Mystery", "enter")
+    expect tab.is_focused("Surprise me")
+    tab.press("enter")
+    expect castle_name(tab) == "Mystery castle {number}"
+  }
+}
+
+test "if every other mystery has cheese, a surprise is any of them" {
+  set_time_limit(120s)
+  tab = open_with_save(each(save_at_mystery_12([]), save_at_mystery_12([12])))
+  var opened = Set<Text>()
+  for _ in 0..4 {
+    tab.click("Mystery")
+    tab.click("Surprise me")
+    opened.add(castle_name(tab))
+    choose_mystery(tab, 12)
+  }
+
+  expect opened.size > 1 and not opened.has("Mystery castle 12")
 }

@@ -304,6 +304,23 @@ pub fn Campaign.mystery_cheese_count(self) -> Int {
   @mysteries.values().sum(progress => progress.cheeses)
 }
 
+// Lists the mysteries that "Surprise me" may open, while `open` is open.
+pub fn Campaign.surprises(self, open: CastleId) -> List<MysteryNumber> {
+  spec is_any_unwon = any number: MysteryNumber {
+    open != :mystery(number) and @progress(:mystery(number)).cheeses == 0
+  }
+
+  claim not result.is_empty()
+  claim every number: MysteryNumber {
+    result.has(number)
+      == (open != :mystery(number) and (@progress(:mystery(number)).cheeses == 0 or not is_any_unwon))
+  }
+
+  others = mysteries.numbers.filter(number => open != :mystery(number))
+  unwon = others.filter(number => @progress(:mystery(number)).cheeses == 0)
+  if unwon.is_empty() { others } else { unwon }
+}
+
 // This and `is_complete` are about the ten alone.
 pub fn Campaign.cheese_count(self) -> Int { @castles.values().sum(progress => progress.cheeses) }
 
