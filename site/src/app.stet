@@ -1,6 +1,7 @@
 import icons { Icon }
 import widgets/dialog
 import widgets/shortcuts { Command }
+import widgets/toasts
 import ./dragging
 import ./game
 import ./help { Help }
@@ -53,5 +54,6 @@ view Page() {
       <Help commands={commands} on.close={@shows_help = false}/>
     }
     <dialog.ConfirmDialog/>
+    <toasts.ToastList/>
   </div>
 }

@@ -1,5 +1,6 @@
 // Moving between castles and steps. Whatever was in hand is put down on the way.
 import widgets/dialog
+import ./address
 import ./animation
 import ./dragging
 import ./game { Step }
@@ -12,6 +13,7 @@ import ./tower { Tower }
 
 pub fn go_to_castle(id: CastleId) {
   game.open_castle(id)
+  address.follow_the_castle()
   threading.reset()
   pulling.reset()
   go_to_step(:measure)
@@ -46,7 +48,7 @@ pub action ask_to_replay() {
   }
 }
 
-fn choose(id: CastleId) {
+pub fn choose(id: CastleId) {
   if id != game.open_id { go_to_castle(id) }
 }
 
