@@ -29,6 +29,12 @@ pub view Help<T: Copy + Equal + Owned>(commands: [Command<T>], on.close) {
       "If they leave several, the free parts share it and move as little as they can. So "
       <b>"more clamps tend to give simpler numbers."</b>
     </p>
+    <p>
+      <b>"Mystery castles. "</b>
+      "After the ten come a hundred more, where the milk is always at risk. Press Mystery to pick any of them, or for a surprise. "
+      "Numbers 1 to 10 hide one pulley, 11 to 50 two, and the rest three. The Hint gives an equation that every pull obeys. "
+      "To share one, copy the page's address while it's open."
+    </p>
     <shortcuts.Sheet commands={commands}/>
     <footer><button class="primary" on.click={on.close()}>"To the fridge!"</button></footer>
   </dialog.Dialog>
