@@ -40,9 +40,7 @@ pub view DeliverPanel() {
     if @delivery.is_done() {
       <button on.click={navigation.ask_to_replay()}>"Play this castle again"</button>
       if game.open_id.next() is some(next) {
-        <button class="primary end" on.click={navigation.go_to_castle(next)}>
-          "Next castle"
-        </button>
+        <button class="primary end" on.click={navigation.go_to_castle(next)}>"Next castle"</button>
       }
     } else {
       <button class.primary={@delivery.is_spilled} on.click={try_again()}>

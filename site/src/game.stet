@@ -38,13 +38,13 @@ pub fn open_castle(id: CastleId) {
 
 pub fn note(pull: Pull) {
   id = @open_id
-  @saved.change(it => it.in_castle(id).note(pull))
+  @saved.change(it => it.play(id, here => here.note(pull)))
 }
 
 // Returns false if another tab has changed the pegboard unseen. Its cords are then shown instead.
 pub fn set_board(board: Pegboard) -> Bool {
   (id, seen) = (@open_id, copy @progress.board)
-  @saved.change(it => it.in_castle(id).rebuild(seen, board))
+  @saved.change(it => it.play(id, here => here.rebuild(seen, board)))
 }
 
 // Returns none in the same case, since a wrong check can cost a cheese.
@@ -52,21 +52,21 @@ pub fn submit() -> Verdict? {
   (id, seen) = (@open_id, copy @progress.board)
   @saved.change(it => {
     if it.progress(id).board != seen { return none }
-    some(it.in_castle(id).submit(id.castle()))
+    some(it.play(id, here => here.submit(id.castle())))
   })
 }
 
 pub fn peek() {
   id = @open_id
-  @saved.change(it => it.in_castle(id).peek())
+  @saved.change(it => it.play(id, here => here.peek()))
 }
 
 pub fn record(delivery: Delivery) {
   id = @open_id
-  @saved.change(it => it.in_castle(id).record(delivery))
+  @saved.change(it => it.play(id, here => here.record(delivery)))
 }
 
 pub fn start_afresh() {
   id = @open_id
-  @saved.change(it => it.in_castle(id).start_afresh())
+  @saved.change(it => it.play(id, here => here.start_afresh()))
 }

@@ -98,8 +98,8 @@ fn relationships(cords: [Cord]) -> List<Vector> {
   linear.solutions(movements(cords) + no_hidden_weights())
 }
 
-// Picks a relationship for a hint. One with large weights comes of the pulleys, where a plain cord's
-// would tell the player little.
+// Picks a relationship for a hint. One with large weights comes of the pulleys, where a plain
+// cord's would tell the player little.
 pub fn hinted_relationship(cords: [Cord]) -> Vector? {
   claim if result is some(rule) { is_about_visible_parts(rule) and always_holds(rule, cords) }
 

@@ -293,7 +293,16 @@ pub fn Campaign.progress(self, id: CastleId) -> Progress {
   }
 }
 
-pub fn Campaign.in_castle(edit self, id: CastleId) -> edit Progress {
+pub fn Campaign.play<R: Owned>(edit self, id: CastleId, act: fn(edit Progress) -> R) -> R {
+  // Whatever is done in one castle, every other castle's progress stays as it was.
+  claim every other: CastleId {
+    if other != id { @progress(other) == (old self).progress(other) }
+  }
+
+  act(edit @in_castle(id))
+}
+
+fn Campaign.in_castle(edit self, id: CastleId) -> edit Progress {
   match id {
     :named(index) => @castles.get_or_insert(index, Progress())
     :mystery(number) => @mysteries.get_or_insert(number, Progress())
@@ -313,7 +322,12 @@ pub fn Campaign.surprises(self, open: CastleId) -> List<MysteryNumber> {
   claim not result.is_empty()
   claim every number: MysteryNumber {
     result.has(number)
-      == (open != :mystery(number) and (@progress(:mystery(number)).cheeses == 0 or not is_any_unwon))
+      == (open != :mystery(number)
+        and (@progress(:mystery(number)).cheeses == 0 or not is_any_unwon))
+  }
+
+  prove every number: MysteryNumber {
+    mysteries.numbers[number - 1] == number and mysteries.numbers.has(number)
   }
 
   others = mysteries.numbers.filter(number => open != :mystery(number))
