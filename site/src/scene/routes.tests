@@ -1,4 +1,6 @@
 import ../rules/helpers { Sketch }
+import ../rules/matching
+import ../rules/mysteries
 import ../rules/notation { rig }
 import ../rules/rigging { Part }
 import ../rules/tackle { Pull, Tackle }
@@ -24,7 +26,25 @@ test "a drawn cord keeps its length while the pulleys stay on the board" (
   pose = layout.pose_of(pulled)
   if pose.any(drop => drop.abs() > 6.0) { return }
 
-  (before, after) = (Layout { parts: Part.all }, Layout { parts: Part.all, pose })
+  expect_lengths_kept(cords, Layout { parts: Part.all, pose })
+}
+
+test "every mystery's open box is drawn true, at the full length of every pull" {
+  castle = mysteries.castle(each(1..=mysteries.mystery_count))
+  rest = Tackle(castle.cords)
+  for pull in matching.every_pull(castle.parts()) {
+    for notches in [-6, 6] {
+      pulled = rest.after(rest.shortened(Pull { ..pull, notches })) else continue
+      expect_lengths_kept(castle.cords, Layout {
+        parts: castle.parts(),
+        pose: layout.pose_of(pulled),
+      })
+    }
+  }
+}
+
+fn expect_lengths_kept(cords: [Cord], after: Layout) {
+  before = Layout { parts: after.parts }
   (old_routes, new_routes) = (routes(before, cords), routes(after, cords))
   for i, cord in cords {
     stretch = drawn_length(after, cord, new_routes[i]) - drawn_length(before, cord, old_routes[i])
