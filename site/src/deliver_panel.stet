@@ -76,7 +76,7 @@ view Victory() {
   </ul>
   if game.open_id is :named(_) and game.campaign.is_complete() {
     <p>
-      "That's every castle in the kitchen, with {game.campaign.cheese_count()} of {3 * castle_count} cheeses."
+      "That's all ten castles, with {game.campaign.cheese_count()} of {3 * castle_count} cheeses."
     </p>
   }
 }

@@ -9,9 +9,9 @@ import ./rules/wording
 
 with test_tabs
 
-test "the ten are finished without a mystery, and lead on to the first of those" {
-  set_time_limit(120s)
-  won = List.filled_by(9, index => "[{index},\{\"cheeses\":2}]").join(",")
+// Wins three cheeses in The Deep Freeze, with this many already won in each of the other nine.
+fn finish_the_ten(cheeses_each: Int) -> BrowserTab {
+  won = List.filled_by(9, index => "[{index},\{\"cheeses\":{cheeses_each}}]").join(",")
   tab = open_with_save("\{\"last_played\":9,\"castles\":[{won}]}")
   rig_and_open(
     tab,
@@ -21,6 +21,18 @@ test "the ten are finished without a mystery, and lead on to the first of those"
   haul(tab, "B", 4)
   for peg in ["cord A", "cord B", "the teaspoon"] { tab.click("Clamp {peg}") }
   haul(tab, "A", -5)
+  tab
+}
+
+test "finishing the ten says that it's all ten, and offers the next castle" {
+  tab = finish_the_ten(3)
+  expect tab.is_visible("That's all ten castles, with 30 of 30 cheeses.")
+  expect tab.is_visible("Next castle")
+}
+
+test "the ten are finished without a mystery, and lead on to the first of those" {
+  set_time_limit(120s)
+  tab = finish_the_ten(2)
   expect tab.has_text(css(".outcome"), "with 21 of 30 cheeses.")
 
   tab.click("Next castle")
