@@ -4,19 +4,13 @@ import extra/data_table
 import ./animation
 import ./game
 import ./pulling
-import ./rules/rigging { Cord, Part }
-import ./rules/tackle { Pull, Tackle }
+import ./rules/entries { Entry }
+import ./rules/rigging { Part }
+import ./rules/tackle { Pull }
 import ./rules/wording
 
-// The results are indexed by part.
-data Line { position: Int, castle: List<Text>, shown: List<Text> }
+data Line { position: Int, entries: List<Entry> }
 Line is fields.Fields
-
-fn results(cords: [Cord], pull: Pull) -> List<Text> {
-  after = Tackle(cords).after(pull)
-    else return Part.all.map(part => if part == pull.handle { "jam" } else { "0" })
-  after.readings().map(drop => drop.arrow_text())
-}
 
 fn repeat(pull: Pull) {
   animation.rewind()
@@ -42,8 +36,7 @@ pub view Notebook() {
   live pulls = game.progress.notebook
   live lines = List.filled_by(@pulls.size, position => Line {
     position,
-    castle: results(game.castle.cords, @pulls[position]),
-    shown: results(game.cords, @pulls[position]),
+    entries: entries.for_pull(@pulls[position], game.castle.cords, game.cords, :fractions),
   })
 
   live columns = game.parts.map(
@@ -76,11 +69,10 @@ pub view Notebook() {
     >
       view cell(line, field) {
         if Part.from_name(field) is some(part) and @pulls.get(line.position) is some(pull) {
-          <Cell part={part} pull={pull} reading={line.castle[part.index()]}/>
-          if @is_comparing and line.shown[part.index()] != line.castle[part.index()] {
-            <span class="yours">
-              <span class="sr-only">"Yours: "</span>{line.shown[part.index()]}
-            </span>
+          entry = line.entries[part.index()]
+          <Cell part={part} pull={pull} reading={entry.castle}/>
+          if @is_comparing and entry.board is some(figure) {
+            <span class="yours"><span class="sr-only">"Yours: "</span>{figure}</span>
           }
         }
       }
