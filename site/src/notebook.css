@@ -1,5 +1,6 @@
-h2 { display: flex; justify-content: space-between; align-items: baseline; gap: 0.75rem; margin: 0 0 0.4rem; font-size: 1.1rem }
-small { font: 0.8rem var(--font-sans); color: var(--muted-foreground) }
+header { display: grid; grid-template-columns: 1fr auto; align-items: center; margin-bottom: 0.4rem }
+h2 { margin: 0; font-size: 1.1rem }
+small { grid-column: 1 / -1; font: 0.8rem var(--font-sans); color: var(--muted-foreground) }
 
 .sheet { margin-inline: 0; padding-inline: 0; border-radius: 10px }
 
@@ -24,5 +25,5 @@ small { font: 0.8rem var(--font-sans); color: var(--muted-foreground) }
 
 /* A long notebook scrolls by itself, so that the buttons stay beside the picture. */
 @media (width >= 900px) {
-  .sheet { max-height: max(17rem, 100dvh - 29rem) }
+  .sheet { max-height: max(17rem, 100dvh - 30.5rem) }
 }

@@ -3,6 +3,7 @@ import fields
 import extra/data_table
 import ./animation
 import ./game
+import ./preferences { NumeralsSwitch }
 import ./pulling
 import ./rules/entries { Entry }
 import ./rules/rigging { Part }
@@ -36,7 +37,12 @@ pub view Notebook() {
   live pulls = game.progress.notebook
   live lines = List.filled_by(@pulls.size, position => Line {
     position,
-    entries: entries.for_pull(@pulls[position], game.castle.cords, game.cords, :fractions),
+    entries: entries.for_pull(
+      @pulls[position],
+      game.castle.cords,
+      game.cords,
+      preferences.numerals,
+    ),
   })
 
   live columns = game.parts.map(
@@ -52,14 +58,15 @@ pub view Notebook() {
   live table = data_table.table(@lines, line => "{line.position}", @columns, is_paged: false)
 
   <section class="notebook">
-    <h2>
-      "Notebook"
+    <header>
+      <h2>"Notebook"</h2>
+      <NumeralsSwitch/>
       if @is_comparing and not @pulls.is_empty() {
         <Score/>
       } else {
         <small>"Distances are in notches"</small>
       }
-    </h2>
+    </header>
     <data_table.Table
       table={@table}
       label="Notebook"

@@ -2,6 +2,7 @@
 import ./animation
 import ./dragging
 import ./game
+import ./preferences
 import ./pulling
 import ./rules/rigging { Part, Pulley }
 import ./scene/bucket { Bucket, Shelf }
@@ -117,7 +118,7 @@ view Column(part: Part) {
 
 view Reading(part: Part) {
   live drop = pulling.tackle.drop_of(part)
-  live figure = @drop.arrow_text()
+  live figure = preferences.numerals.write(@drop)
 
   <text class="name" y={floor_y + 22.0}>{part.label}</text>
   <text

@@ -1,10 +1,13 @@
 // The two ways to write a distance. Decimals are rounded, so no rule may go by them.
+import json { Json }
 import ./fraction { Fraction }
 
 pub table Numerals | label: Str {
   fractions        | "Fractions"
   decimals         | "Decimals"
 }
+
+pub Numerals is Json
 
 pub fn Numerals.write(self, drop: Fraction) -> Text {
   claim if self == :fractions or drop.bottom == 1 { result == drop.arrow_text() }

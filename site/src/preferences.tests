@@ -1,0 +1,94 @@
+import test_tabs { BrowserTab, css, open_tab, wait }
+import ./helpers {
+  choose_mystery, haul, listed_cords, notebook, open_with_save, readings, rig_and_open, thread,
+}
+
+with test_tabs
+
+const halving_cords = "A, Door; B, Wheel 1, Beam; Hook 1, Teaspoon; Hook 1, Ladle"
+
+fn chosen(tab: BrowserTab) -> Text { tab.texts(css(".notebook [aria-pressed=true]")).join(" ") }
+
+fn open_with_decimals() -> BrowserTab {
+  tab = open_tab("/")
+  tab.click("Decimals")
+  tab
+}
+
+test "switching rewrites the readings and the notebook at once, there and back" {
+  tab = open_tab("/")
+  expect chosen(tab) == "Fractions"
+  tab.click("Castle 2: Halfpint Keep")
+  haul(tab, "B", 3)
+  expect readings(tab) == "0 ↓3 0 ↑3/2 ↑3/2"
+  tab.click("Decimals")
+  expect chosen(tab) == "Decimals"
+  expect readings(tab) == "0 ↓3 0 ↑1.5 ↑1.5" and notebook(tab) == ["0 | ↓3 | 0 | ↑1.5 | ↑1.5"]
+  tab.click("Fractions")
+  expect readings(tab) == "0 ↓3 0 ↑3/2 ↑3/2" and notebook(tab) == ["0 | ↓3 | 0 | ↑3/2 | ↑3/2"]
+}
+
+test "a decimal that's less than one has a 0 before its point" {
+  tab = open_with_decimals()
+  tab.click("Castle 7: Quarter Pound Fort")
+  tab.click("Clamp cord A")
+  haul(tab, "B", 3)
+  expect readings(tab) == "0 ↓3 0 ↑0.75 ↑0.75"
+  expect notebook(tab) == ["clamp | ↓3 | 0 | ↑0.75 | ↑0.75"]
+}
+
+test "a mystery is read in decimals too" {
+  tab = open_with_decimals()
+  choose_mystery(tab, 93)
+  tab.click("Clamp the door")
+  haul(tab, "A", 3)
+  expect readings(tab) == "↓3 ↑0.6 0 ↑1.2 ↓0.6 ↑1.2"
+}
+
+test "red figures are decimals, and a jam reads as it did" {
+  tab = open_with_decimals()
+  haul(tab, "B", 3)
+  tab.click("Clamp the door")
+  haul(tab, "A", 3)
+  tab.click("2. Rebuild")
+  thread(tab, halving_cords)
+  expect notebook(tab)
+    == ["jam | 0 | clamp | 0 | 0", "0 | ↓3 | 0 | ↑3 Yours: ↑1.5 | ↑3 Yours: ↑1.5"]
+  expect tab.texts(css(".score")) == ["Your pegboard fits 1 of 2. Its figures are in red."]
+}
+
+test "a delivery goes on after a switch, and starting afresh keeps the choice" {
+  tab = open_tab("/")
+  tab.click("Castle 2: Halfpint Keep")
+  rig_and_open(tab, halving_cords)
+  haul(tab, "B", 5)
+  tab.click("Decimals")
+  expect readings(tab) == "0 ↓5 0 ↑2.5 ↑2.5"
+  haul(tab, "B", 1)
+  haul(tab, "A", -6)
+  expect readings(tab) == "↑6 ↓6 ↓6 ↑3 ↑3" and tab.count(css(".lit")) == 3
+  tab.click("Play this castle again")
+  tab.click("Start afresh")
+  expect tab.is_disabled("3. Lower the door") and chosen(tab) == "Decimals"
+}
+
+// The page wrote this before it had the switch.
+const older_save = `{"last_played":1,"castles":[[1,{"notebook":[{"handle":"b","clamps":[],"notches":3}],"board":{"cords":[]},"is_accepted":false,"has_peeked":false,"was_corrected":false,"has_spilled":false,"cheeses":0}]],"mysteries":[[3,{"notebook":[],"board":{"cords":[{"from":{"part":"a"},"wheels":[],"to":{"part":"door"}}]},"is_accepted":false,"has_peeked":false,"was_corrected":false,"has_spilled":false,"cheeses":0}]]}`
+
+test "an older save opens with fractions, and the choice reaches every tab, visit and castle" {
+  set_time_limit(120s)
+  first = open_with_save(older_save)
+  second = open_tab("/")
+  expect chosen(first) == "Fractions" and notebook(second) == ["0 | ↓3 | 0 | ↑3/2 | ↑3/2"]
+  first.click("Decimals")
+  wait(1s)
+  for tab in [first, second] {
+    expect chosen(tab) == "Decimals" and notebook(tab) == ["0 | ↓3 | 0 | ↑1.5 | ↑1.5"]
+    tab.reload()
+    expect chosen(tab) == "Decimals" and notebook(tab) == ["0 | ↓3 | 0 | ↑1.5 | ↑1.5"]
+  }
+
+  choose_mystery(second, 3)
+  second.click("2. Rebuild")
+  expect listed_cords(second) == ["A – Door"] and chosen(second) == "Decimals"
+}
