@@ -69,7 +69,13 @@ test "a phone shows the whole of a measurement such as 12/5" {
 
 test "no figure is cut off or runs into another, however long it is and at any width" {
   set_time_limit(120s)
+  (choice, figures) = each(
+    ("Fractions", "↓6 0 0 ↑6/85 ↑12/85 ↑24/85 ↑48/85"),
+    ("Decimals", "↓6 0 0 ↑0.07 ↑0.14 ↑0.28 ↑0.56"),
+  )
   tab = open_tab("/")
+  tab.resize(320, 800)
+  tab.click(choice)
   tab.click("Castle 8: Castle Gorgonzola")
   haul(tab, "B", 6)
   tab.click("Clamp cord B")
@@ -77,7 +83,7 @@ test "no figure is cut off or runs into another, however long it is and at any w
   tab.click("2. Rebuild")
   thread(tab, "A, Wheel 1, Door; Hook 1, Wheel 2, Teaspoon; Hook 2, Wheel 3, Ladle; Hook 3, Wooden")
   haul(tab, "A", 6)
-  expect readings(tab) == "↓6 0 0 ↑6/85 ↑12/85 ↑24/85 ↑48/85"
+  expect readings(tab) == figures
 
   for width in [320, 360, 599, 900, 1400] {
     tab.resize(width, 800)

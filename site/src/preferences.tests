@@ -1,6 +1,7 @@
 import test_tabs { BrowserTab, css, open_tab, wait }
 import ./helpers {
-  choose_mystery, haul, listed_cords, notebook, open_with_save, readings, rig_and_open, thread,
+  choose_mystery, haul, listed_cords, notebook, open_life_size, open_with_save, point, readings,
+  rig_and_open, thread,
 }
 
 with test_tabs
@@ -91,4 +92,80 @@ test "an older save opens with fractions, and the choice reaches every tab, visi
   choose_mystery(second, 3)
   second.click("2. Rebuild")
   expect listed_cords(second) == ["A – Door"] and chosen(second) == "Decimals"
+}
+
+test "switching changes nothing but the figures, at any step" {
+  step = each("1. Measure", "2. Rebuild", "3. Lower the door")
+  tab = open_tab("/")
+  tab.click("Castle 2: Halfpint Keep")
+  haul(tab, "B", 3)
+  rig_and_open(tab, halving_cords)
+  haul(tab, "B", 2)
+  tab.click(step)
+  tab.click("Clamp the door")
+  haul(tab, "B", 1)
+  wait(2s)
+  (shown, drawn, progress) = (page_text(tab), positions(tab), tab.stored(:local, "drawbridge"))
+
+  tab.click("Decimals")
+  expect page_text(tab) != shown
+  expect page_text(tab) == shown.replace("↑3/2", "↑1.5").replace("↑1/2", "↑0.5")
+  expect positions(tab) == drawn and tab.stored(:local, "drawbridge") == progress
+  expect tab.count(css(".clamp[aria-pressed=true]")) == 1
+  tab.click("Fractions")
+  expect page_text(tab) == shown
+}
+
+fn page_text(tab: BrowserTab) -> Text { tab.texts(css("main")).join("") }
+
+fn positions(tab: BrowserTab) -> List<Text?> {
+  [
+    tab.attribute(css(".load[data-part=b]"), "transform"),
+    tab.attribute(css(".load[data-part=teaspoon]"), "transform"),
+    tab.attribute(css(".load[data-part=ladle]"), "transform"),
+  ]
+}
+
+test "switching leaves a cord in hand, and the pegboard's undo" {
+  tab = open_tab("/")
+  tab.click("2. Rebuild")
+  thread(tab, "A, Door; B")
+  tab.click("Decimals")
+  thread(tab, "Ladle")
+  expect listed_cords(tab) == ["A – Door", "B – Ladle"]
+  tab.click("Fractions")
+  tab.click("Undo")
+  expect listed_cords(tab) == ["A – Door"]
+}
+
+test "the switch works by keyboard, even in the middle of a drag" {
+  tab = open_life_size()
+  tab.click("Castle 2: Halfpint Keep")
+  point(tab, 203.0, 518.0)
+  tab.pointer_down()
+  point(tab, 203.0, 551.0)
+  tab.focus("Pull B")
+  tab.press("tab")
+  tab.press("tab")
+  tab.press("enter")
+  expect tab.is_focused("Decimals") and readings(tab) == "0 ↓3 0 ↑1.5 ↑1.5"
+  tab.pointer_up()
+  expect notebook(tab) == ["0 | ↓3 | 0 | ↑1.5 | ↑1.5"]
+  tab.press("shift+tab")
+  tab.press("space")
+  expect readings(tab) == "0 ↓3 0 ↑3/2 ↑3/2"
+}
+
+test "a choice that can't be read gives fractions, and costs no progress" {
+  tab = open_with_save(older_save)
+  tab.store(:local, "drawbridge-numerals", `"roman"`)
+  tab.reload()
+  expect chosen(tab) == "Fractions" and notebook(tab) == ["0 | ↓3 | 0 | ↑3/2 | ↑3/2"]
+}
+
+test "the switch still works when the browser has no room to save it" {
+  tab = open_with_save(older_save)
+  tab.set_storage_full(true)
+  tab.click("Decimals")
+  expect notebook(tab) == ["0 | ↓3 | 0 | ↑1.5 | ↑1.5"]
 }
