@@ -45,6 +45,9 @@ pub view Notebook() {
     ),
   })
 
+  live hides_a_difference = @is_comparing
+    and @lines.any(line => game.parts.any(part => line.entries[part.index()].reads_alike()))
+
   live columns = game.parts.map(
     part => data_table.column(
       part.name,
@@ -65,6 +68,11 @@ pub view Notebook() {
         <Score/>
       } else {
         <small>"Distances are in notches"</small>
+      }
+      if @hides_a_difference {
+        <small class="rounded">
+          "A red figure differs by too little for decimals to show. Choose Fractions to see it."
+        </small>
       }
     </header>
     <data_table.Table

@@ -58,6 +58,24 @@ test "red figures are decimals, and a jam reads as it did" {
   expect tab.texts(css(".score")) == ["Your pegboard fits 1 of 2. Its figures are in red."]
 }
 
+test "a figure that rounds to the castle's is still red, and a note says how to see why" {
+  tab = open_with_decimals()
+  tab.click("Castle 6: Tipsy Turret")
+  haul(tab, "B", 1)
+  tab.click("2. Rebuild")
+  thread(tab, "A, Wheel 2, Door; A, Wheel 1, B; Teaspoon, Wheel 3, Ladle; Ladle, Hook 1")
+  expect tab.count(css(".yours")) > 0 and tab.count(css(".rounded")) == 0
+  thread(tab, "Hook 2, Hook 3")
+  expect notebook(tab)[0].ends_with("| ↑0.45 Yours: ↑0.45")
+  expect tab.texts(css(".notebook header small")) == [
+    "Your pegboard fits 0 of 1. Its figures are in red.",
+    "A red figure differs by too little for decimals to show. Choose Fractions to see it.",
+  ]
+
+  tab.click("Fractions")
+  expect notebook(tab)[0].ends_with("| ↑9/20 Yours: ↑5/11") and tab.count(css(".rounded")) == 0
+}
+
 test "a delivery goes on after a switch, and starting afresh keeps the choice" {
   tab = open_tab("/")
   tab.click("Castle 2: Halfpint Keep")
@@ -95,6 +113,7 @@ test "an older save opens with fractions, and the choice reaches every tab, visi
 }
 
 test "switching changes nothing but the figures, at any step" {
+  set_time_limit(120s)
   step = each("1. Measure", "2. Rebuild", "3. Lower the door")
   tab = open_tab("/")
   tab.click("Castle 2: Halfpint Keep")

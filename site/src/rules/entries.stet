@@ -11,6 +11,8 @@ import ./tackle { Pull, Tackle }
 pub data Entry { castle: Text, board: Text? }
 pub Entry is fields.Fields
 
+pub fn Entry.reads_alike(self) -> Bool { @board == @castle }
+
 // The entries are indexed by part.
 pub fn for_pull(pull: Pull, castle: [Cord], board: [Cord], numerals: Numerals) -> List<Entry> {
   // Rounding never hides a line that counts against the pegboard, or marks one that doesn't.
