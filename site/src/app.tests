@@ -24,6 +24,7 @@ test "a newcomer is invited to pull, and can read how to play" {
   tab.click("How to play")
   expect tab.count(css("dialog figure")) == 3
   expect tab.has_text(css("dialog"), "Mystery castles. After the ten come a hundred more")
+  expect tab.has_text(css("dialog"), "Choose Decimals, by the notebook")
   tab.click("To the fridge!")
   expect tab.count(css("dialog")) == 0
   tab.click("Go to the pegboard")

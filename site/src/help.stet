@@ -30,6 +30,11 @@ pub view Help<T: Copy + Equal + Owned>(commands: [Command<T>], on.close) {
       <b>"more clamps tend to give simpler numbers."</b>
     </p>
     <p>
+      <b>"Fractions or decimals. "</b>
+      "Choose Decimals, by the notebook, to read ↑3/2 as ↑1.5. "
+      "They're rounded to two places, but the mice still go by the exact distances."
+    </p>
+    <p>
       <b>"Mystery castles. "</b>
       "After the ten come a hundred more, where the milk is always at risk. Press Mystery to pick any of them, or for a surprise. "
       "Numbers 1 to 10 hide one pulley, 11 to 50 two, and the rest three. The Hint gives an equation that every pull obeys. "
