@@ -65,6 +65,19 @@ test "no delivery is long enough to need large fractions" {
   }
 }
 
+// The bucket is level before the pull that spills it, so its tilt is that one pull's. Distances
+// that are a hundredth or more apart never round alike.
+test "no spill is too small for decimals to show" {
+  set_time_limit(120s)
+  for castle in with_the_mysteries() {
+    for pull in matching.every_pull(castle.parts()) {
+      after = Tackle(castle.cords).after(pull) else continue
+      tilt = (after.drops[Part.teaspoon.index()] - after.drops[Part.ladle.index()]).abs()
+      expect tilt == 0 or 100 * tilt >= after.per_notch
+    }
+  }
+}
+
 test "no two castles have the same answer" {
   for later in 0..castle_count {
     for earlier in 0..later {
