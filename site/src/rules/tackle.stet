@@ -57,7 +57,7 @@ pub fn Tackle.has_readings_of(self, other: Tackle) -> Bool {
   Part.all.all(part => @has_reading_of(other, part))
 }
 
-fn Tackle.has_reading_of(self, other: Tackle, part: Part) -> Bool {
+pub fn Tackle.has_reading_of(self, other: Tackle, part: Part) -> Bool {
   claim result == (@drops[part.index()] * other.per_notch == other.drops[part.index()] * @per_notch)
 
   (ours, theirs) = (@drop_of(part), other.drop_of(part))
