@@ -22,10 +22,8 @@ pub fn for_pull(pull: Pull, castle: [Cord], board: [Cord], numerals: Numerals) -
 
   (in_castle, on_board) = (Tackle(castle).after(pull), Tackle(board).after(pull))
   entries = Part.all.map(part => entry_for(part, pull, in_castle, on_board, numerals))
-  prove every part: Part {
-    if entries.all(entry => entry.board is none) { entries[part.index()].board is none }
-  }
 
+  // If neither jams, the entries compare the parts' exact distances.
   prove if in_castle is some(one) and on_board is some(other) {
     every part: Part {
       (entries[part.index()].board is none)
@@ -37,6 +35,7 @@ pub fn for_pull(pull: Pull, castle: [Cord], board: [Cord], numerals: Numerals) -
     entries.all(entry => entry.board is none) == tackle.look_alike(one, other)
   }
 
+  // If just one jams, that shows at the handle.
   prove if (in_castle is none) != (on_board is none) {
     entries[pull.handle.index()].board is not none
   }
