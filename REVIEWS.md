@@ -40,3 +40,35 @@ README.md allows or names each of these. They were all seen, and could hurt a pl
 5. **"Cut all" can't be undone after a look at another castle,** and a reload puts a delivery back at rest. Neither asks first.
 
 Two other gaps were tried, and seem harmless. A pegboard can move a part by 1/685, which reads ↑0. Another sends a pulley off the top of the picture, and it comes back when a spot is clicked.
+
+## 2027-01-09, a second review, of 694b27b
+
+The code is the same as in the review above, whose findings are still open and aren't repeated here.
+
+### What was tried
+
+The released page was driven in Chromium, by mouse, keys and emulated touch. No real phone, screen reader or other browser was tried. Apart from what's listed below, nothing went wrong.
+
+- Pinching and scrolling with two fingers, and threading by drags and taps at a phone's width.
+- Storage that's blocked or full, where play goes on and a notice says that nothing was saved. Coming back to the page with Back, after another tab had played, which lost nothing.
+- Back, or a pasted link, while "Start afresh" or "Peek" is being asked. The question closes, and the other castle isn't touched.
+- Notebooks of up to 192 lines, which is every pull of a castle. The last line can be reached, and a cut takes about 0.1 s.
+- All hundred mysteries' hints, as the page words them, against a separate model in exact fractions. Each equation and count is true. In none of the 110 open boxes does one stretch of cord lie along another.
+- The ticket's seven cases, Escape and undo with nothing focused, a castle's three steps by keyboard, widths from 320 px, and high contrast.
+- 1,745 random clicks, drags, keys, links and reloads, shared between two tabs. There was no error, and no cheese was lost.
+
+### Bugs, worst first
+
+**1. Pinching to zoom, or scrolling with two fingers, spills the milk and costs a cheese if one finger is on a handle's mouse.**
+
+- Input: on a touch screen of 390 × 844, open Tipsy Turret. Tie "A – Door", "A – Wheel 1 – Beam", "Hook 1 – Teaspoon", "A – Wheel 2 – B" and "Hook 2 – Ladle". Press "Check my rigging" and "Open the box". Put one finger on the mouse that hangs from A and another on the fridge, both at once, and spread them diagonally. Then reload, go to step 3, clamp B and let A out 6.
+- Right answer: the page zooms, nothing moves, and the delivery wins three cheeses, as it does without the pinch. In step 1 the same pinch makes no pull. A player has reason to do this: the rulers' figures are 6 px high there, and two fingers are the only way to scroll from the picture.
+- What it did: it zoomed, and also pulled A one notch. The readings were ↓1, ↑1/5, ↑1, ↑1/2, ↑2/5, with "Splash!". The spill was saved, so the delivery won two cheeses, without "Not a drop spilled". Getting that one back takes starting afresh and rebuilding the castle.
+- It happened at three speeds, with the finger on A landing first or second, and when both fingers swiped up to scroll. It didn't when the fingers moved exactly sideways, or when neither was on a handle.
+
+### For the owner to decide
+
+Nothing in SPEC.md or README.md rules these out. Both were seen.
+
+1. **In high contrast, the castles' buttons don't show their cheeses.** With forced colors on, as in a Windows contrast theme, and 150 of 300 cheeses won, all hundred buttons under "Mystery" look alike. So do the ten, but for the open one. Only hovering over each tells which are won.
+2. **A new line can go into the notebook out of sight.** At 1366 × 650, make twelve different pulls in mystery 82, scroll the notebook down, and make another. Its line goes in at the top, and the notebook stays scrolled past it.
