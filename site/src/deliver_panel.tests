@@ -1,12 +1,11 @@
 import test_tabs { BrowserTab, css, wait }
-import ./helpers { haul, notebook, open_life_size, point, readings, rig_and_open, status }
+import ./helpers { deliver_in_tipsy_turret, haul, notebook, open_life_size, point, readings, rig_and_open, status }
 
 with test_tabs
 
 fn open_tipsy_turret() -> BrowserTab {
   tab = open_life_size()
-  tab.click("Castle 6: Tipsy Turret")
-  rig_and_open(tab, "A, Door; A, Wheel 1, Beam; Hook 1, Teaspoon; A, Wheel 2, B; Hook 2, Ladle")
+  deliver_in_tipsy_turret(tab)
   tab
 }
 

@@ -92,6 +92,16 @@ pub fn rig_and_open(tab: BrowserTab, cords: Str) {
   tab.click("Open the box")
 }
 
+pub fn deliver_in_tipsy_turret(tab: BrowserTab) {
+  tab.click("Castle 6: Tipsy Turret")
+  rig_and_open(tab, "A, Door; A, Wheel 1, Beam; Hook 1, Teaspoon; A, Wheel 2, B; Hook 2, Ladle")
+}
+
+// All that's shown and all that's saved, to compare before and after.
+pub fn everything(tab: BrowserTab) -> (Text, Text?) {
+  (tab.screen(), tab.stored(:local, "drawbridge"))
+}
+
 pub fn listed_cords(tab: BrowserTab) -> List<Text> {
   tab.texts(css("[aria-label='Your cords'] span"))
 }

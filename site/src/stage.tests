@@ -1,6 +1,7 @@
 import test_tabs { BrowserTab, css }
 import ./helpers {
-  listed_cords, notebook, open_with_touch, put_finger, readings, scrolled, slide_finger,
+  deliver_in_tipsy_turret, everything, listed_cords, notebook, open_with_touch, put_finger,
+  readings, scrolled, slide_finger,
 }
 
 with test_tabs
@@ -48,4 +49,55 @@ test "one finger drags a handle or ties a cord, and the page stays where it is" 
   slide_finger(tab, 418.0, 350.0)
   tab.finger_up()
   expect listed_cords(tab) == ["A – Door"] and scrolled(tab) == at_eyelet
+}
+
+// Brings a point of the picture near the middle of the window, swipes up from it, and says whether
+// that scrolled the page.
+fn scrolls_from(tab: BrowserTab, x: F64, y: F64, window_height: Int) -> Bool {
+  tab.scroll_by(css("html"), 0.0, -5000.0)
+  picture = tab.bounding_box(css(".stage"))
+  scale = picture.width / 880.0
+  tab.scroll_by(css("html"), 0.0, picture.y + y * scale - 0.6 * F64(window_height))
+  before = scrolled(tab)
+  put_finger(tab, x, y)
+  slide_finger(tab, x, y - 60.0 / scale)
+  tab.finger_up()
+  scrolled(tab) > before
+}
+
+// In Tipsy Turret, these are the box or the bare board, a cord on the pegboard, two pegs, the wall,
+// the fridge, a spoon and its ruler, the bucket, and a reading.
+const scenery: List<(F64, F64)> = [
+  (760.0, 130.0), (109.0, 200.0), (135.0, 392.0), (445.0, 392.0), (20.0, 520.0), (360.0, 520.0),
+  (775.0, 520.0), (654.0, 500.0), (731.0, 590.0), (418.0, 705.0),
+]
+
+// These are A, and B's mouse.
+const handles: List<(F64, F64)> = [(109.0, 518.0), (203.0, 572.0)]
+
+// These are two eyelets, a wheel, a hook and the beam.
+const cord_spots: List<(F64, F64)> = [
+  (109.0, 350.0), (775.0, 350.0), (566.0, 184.0), (324.0, 235.0), (600.0, 24.0),
+]
+
+test "a swipe scrolls and changes nothing, unless it starts on a handle or a spot for a cord" {
+  set_time_limit(120s)
+  (width, height) = each((844, 390), (390, 560), (1024, 400))
+  step = each("1. Measure", "2. Rebuild", "3. Lower the door")
+  tab = open_with_touch(width, height)
+  deliver_in_tipsy_turret(tab)
+  tab.click(step)
+  (bare, held) = if step == "2. Rebuild" {
+    (scenery, cord_spots + handles)
+  } else {
+    (scenery + cord_spots, handles)
+  }
+
+  before = everything(tab)
+  for (x, y) in bare {
+    expect scrolls_from(tab, x, y, height)
+    expect everything(tab) == before
+  }
+
+  for (x, y) in held { expect not scrolls_from(tab, x, y, height) }
 }
