@@ -16,6 +16,7 @@ data Drag {
 }
 
 var drag: Drag? = none
+pub live held_handle = @drag?.handle
 
 // Letting go makes the pull that's on show.
 tested claim if @drag is some(held) and held.notches is some(notches) {

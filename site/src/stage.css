@@ -8,8 +8,11 @@
   display: block;
   width: 100%;
   user-select: none;
-  touch-action: pinch-zoom;
+  touch-action: manipulation;
 }
+
+/* One finger drags from these, and scrolls from anywhere else. An inline element has no touch-action. */
+.grip, .stage :global(.spot) { display: block; touch-action: pinch-zoom }
 
 .lifted { translate: 0 -390px }
 
@@ -22,7 +25,9 @@
 .behind-bucket { opacity: 0.25 }
 .can-cut :global(.rope:hover) { cursor: pointer; opacity: 0.55 }
 .grip { cursor: grab }
-.grip:active { cursor: grabbing }
+
+/* With :active here, a browser would give a handle the touches that just miss it, swipes included. */
+.grip.held { cursor: grabbing }
 
 .name, .reading { text-anchor: middle; fill: #e3d2bd }
 .name { font: 14px var(--font-sans) }

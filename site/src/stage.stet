@@ -101,6 +101,7 @@ view Column(part: Part) {
         // The empty handler keeps the pointer with this handle when it leaves the picture.
         <g
           class="grip"
+          class.held={dragging.held_handle == part}
           data-handle={part.name}
           on.pointerdown={dragging.grab(part, event)}
           on.pointermove={}

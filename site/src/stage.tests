@@ -82,7 +82,7 @@ const cord_spots: List<(F64, F64)> = [
 
 test "a swipe scrolls and changes nothing, unless it starts on a handle or a spot for a cord" {
   set_time_limit(120s)
-  (width, height) = each((844, 390), (390, 560), (1024, 400))
+  (width, height) = each((844, 390), (390, 560), (932, 430))
   step = each("1. Measure", "2. Rebuild", "3. Lower the door")
   tab = open_with_touch(width, height)
   deliver_in_tipsy_turret(tab)
