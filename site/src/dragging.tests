@@ -1,5 +1,8 @@
 import test_tabs { BrowserTab, css, open_tab, wait }
-import ./helpers { notebook, open_life_size, point, readings, status, thread }
+import ./helpers {
+  deliver_in_tipsy_turret, haul, notebook, open_life_size, open_with_touch, point, put_finger,
+  readings, slide_finger, status, thread,
+}
 
 with test_tabs
 
@@ -121,4 +124,49 @@ test "a drag stops where a part would leave its ruler, and letting go makes that
   expect readings(tab) == "0 ↓3 0 ↑6 0"
   tab.pointer_up()
   expect notebook(tab) == ["0 | ↓3 | 0 | ↑6 | clamp"]
+}
+
+fn open_delivery_on_a_phone() -> BrowserTab {
+  tab = open_with_touch(390, 844)
+  deliver_in_tipsy_turret(tab)
+  tab
+}
+
+test "a pinch with one finger on a mouse and one on the fridge spills nothing" {
+  set_time_limit(120s)
+  (mouse, fridge) = each((1, 2), (2, 1))
+  tab = open_delivery_on_a_phone()
+  for finger in 1..=2 {
+    put_finger(tab, if finger == mouse { 109.0 } else { 360.0 }, 560.0, finger: finger)
+  }
+
+  slide_finger(tab, 60.0, 640.0, finger: mouse)
+  slide_finger(tab, 440.0, 480.0, finger: fridge)
+  for finger in 1..=2 { tab.finger_up(finger: finger) }
+  expect readings(tab) == "0 0 0 0 0" and tab.count(css(".spill")) == 0
+
+  tab.click("Clamp cord B")
+  haul(tab, "A", -6)
+  expect readings(tab) == "↑6 0 ↓6 ↓3 ↓3" and tab.count(css(".lit")) == 3
+}
+
+test "a second finger that comes late drops the drag, but doesn't take back a spill" {
+  set_time_limit(120s)
+  tab = open_delivery_on_a_phone()
+  tab.click("Clamp cord B")
+  put_finger(tab, 109.0, 518.0)
+  slide_finger(tab, 109.0, 496.0)
+  expect readings(tab) == "↑2 0 ↓2 ↓1 ↓1"
+  put_finger(tab, 360.0, 560.0, finger: 2)
+  for finger in 1..=2 { tab.finger_up(finger: finger) }
+  expect readings(tab) == "0 0 0 0 0"
+
+  tab.click("Clamp cord B")
+  wait(2s)
+  put_finger(tab, 109.0, 518.0)
+  slide_finger(tab, 109.0, 560.0)
+  expect readings(tab) == "↓1 ↑1/5 ↑1 ↑1/2 ↑2/5" and tab.count(css(".spill")) == 1
+  put_finger(tab, 360.0, 560.0, finger: 2)
+  for finger in 1..=2 { tab.finger_up(finger: finger) }
+  expect readings(tab) == "↓1 ↑1/5 ↑1 ↑1/2 ↑2/5" and tab.count(css(".spill")) == 1
 }
