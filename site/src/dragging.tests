@@ -1,7 +1,7 @@
 import test_tabs { BrowserTab, css, open_tab, wait }
 import ./helpers {
-  deliver_in_tipsy_turret, haul, notebook, open_life_size, open_with_touch, point, put_finger,
-  readings, slide_finger, status, thread,
+  deliver_in_tipsy_turret, everything, haul, notebook, open_life_size, open_with_touch, point,
+  put_finger, readings, slide_finger, status, thread,
 }
 
 with test_tabs
@@ -169,4 +169,87 @@ test "a second finger that comes late drops the drag, but doesn't take back a sp
   put_finger(tab, 360.0, 560.0, finger: 2)
   for finger in 1..=2 { tab.finger_up(finger: finger) }
   expect readings(tab) == "↓1 ↑1/5 ↑1 ↑1/2 ↑2/5" and tab.count(css(".spill")) == 1
+}
+
+type Gesture = lift_handle_first | lift_other_first | spread | scroll | carry_on_alone
+
+// Finger 1 is on A's mouse, and finger 2 is at `x` and `y`. Neither leaves the screen until the
+// readings have been checked.
+fn gesture_and_lift(tab: BrowserTab, gesture: Gesture, x: F64, y: F64) {
+  match gesture {
+    :lift_handle_first | :lift_other_first => {}
+    :spread => {
+      slide_finger(tab, 60.0, 640.0)
+      slide_finger(tab, x + 10.0, y - 40.0, finger: 2)
+    }
+    :scroll => {
+      slide_finger(tab, 109.0, 500.0)
+      slide_finger(tab, x, y - 60.0, finger: 2)
+    }
+    :carry_on_alone => {
+      tab.finger_up(finger: 2)
+      slide_finger(tab, 109.0, 620.0)
+    }
+  }
+
+  expect readings(tab) == "0 0 0 0 0"
+  if gesture == :lift_other_first { tab.finger_up(finger: 2) }
+  tab.finger_up()
+  if gesture is :lift_handle_first | :spread | :scroll { tab.finger_up(finger: 2) }
+}
+
+test "two fingers change nothing, wherever and whenever the other lands, and whatever they do" {
+  set_time_limit(120s)
+
+  // The other finger is on the fridge, handle B, a peg, the header, or "Pull B" below the picture.
+  (step, x, y) = each(
+    ("1. Measure", 360.0, 560.0),
+    ("2. Rebuild", 360.0, 560.0),
+    ("3. Lower the door", 203.0, 530.0),
+    ("3. Lower the door", 445.0, 392.0),
+    ("3. Lower the door", 400.0, -170.0),
+    ("3. Lower the door", 660.0, 910.0),
+  )
+  tab = open_delivery_on_a_phone()
+  tab.click(step)
+  before = everything(tab)
+  for gesture in Gesture.all {
+    for is_handle_first in [true, false] {
+      tab.scroll_by(css("html"), 0.0, -5000.0)
+      if is_handle_first { put_finger(tab, 109.0, 560.0) }
+      put_finger(tab, x, y, finger: 2)
+      if not is_handle_first { put_finger(tab, 109.0, 560.0) }
+      gesture_and_lift(tab, gesture, x, y)
+      expect everything(tab) == before
+    }
+  }
+
+  // One finger still plays afterward.
+  tab.tap(css("[data-handle=a]"))
+  expect readings(tab) == "↓4 ↑4/5 ↑4 ↑2 ↑8/5"
+}
+
+test "a mouse can't drag a handle while two fingers are on the screen" {
+  set_time_limit(120s)
+  is_mouse_first = each(true, false)
+  tab = open_with_touch(1400, 804)
+  point(tab, 109.0, 518.0)
+  if is_mouse_first { tab.pointer_down() }
+  for finger in 1..=2 { put_finger(tab, 300.0 * F64(finger), 200.0, finger: finger) }
+  if not is_mouse_first { tab.pointer_down() }
+  point(tab, 109.0, 551.0)
+  tab.pointer_up()
+  expect readings(tab) == "0 0 0 0 0" and notebook(tab).is_empty()
+}
+
+test "zooming the browser while a handle is held doesn't pull it" {
+  tab = open_life_size()
+  point(tab, 109.0, 518.0)
+  tab.pointer_down()
+
+  // At 125%, the window is a fifth fewer pixels across, and a still pointer is at another of them.
+  tab.resize(1120, 643, pixel_ratio: 1.25)
+  point(tab, 109.0, 530.0)
+  tab.pointer_up()
+  expect readings(tab) == "0 0 0 0 0" and notebook(tab).is_empty()
 }
