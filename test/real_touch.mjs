@@ -104,13 +104,22 @@ async function aNearMissScrolls() {
 // At this width the picture stays in place, so the handle can be aimed at. The page is lengthened
 // to give the glide room.
 async function catchingAGlideMovesNothing(distance) {
-  await open(932, 430)
-  await ask(`document.querySelector("main").style.height = "50000px"; scrollTo(0, 200)`)
-  await drawn()
-  const mouse = await at(109, 560)
-  await slide([[...await at(640, 700), 0, -360]], { isFlick: true })
-  await slide([[...mouse, 0, distance]])
-  assert(await ask("scrollY") > 560, "the page glided")
+  let mouse
+
+  // On a busy machine, the glide may be over before the finger lands.
+  do {
+    await open(932, 430)
+    await ask(`document.querySelector("main").style.height = "50000px"; scrollTo(0, 200)`)
+    await drawn()
+    mouse = await at(109, 560)
+    await ask(`var isGliding, wasCaught
+      onscroll = () => { isGliding = true }
+      onscrollend = () => { isGliding = false }
+      onpointerdown = () => { wasCaught = isGliding }`)
+    await slide([[...await at(640, 700), 0, -360]], { isFlick: true })
+    await slide([[...mouse, 0, distance]])
+  } while (!await ask("wasCaught"))
+
   assert.equal(await readings(), still, "a finger that catches a gliding page moves nothing")
   await sleep(500)
   await slide([[...mouse, 0, 0]])

@@ -1,5 +1,7 @@
 import test_tabs { BrowserTab, css, wait }
-import ./helpers { deliver_in_tipsy_turret, haul, notebook, open_life_size, point, readings, rig_and_open, status }
+import ./helpers {
+  deliver_in_tipsy_turret, haul, notebook, open_life_size, point, readings, rig_and_open, status,
+}
 
 with test_tabs
 

@@ -1,4 +1,5 @@
 // Pulling a handle with the pointer.
+import browser
 import ./controls
 import ./pulling
 import ./rules/rigging { Part }
@@ -9,6 +10,8 @@ data Drag {
   handle: Part,
   pointer_id: Int,
   start_y: F64,
+  // Zooming the browser changes this, and with it where a still pointer is said to be.
+  window_width: Int,
   // A handle that's already been moved is picked up where it is.
   head_start: F64,
   // This is none until the pointer has moved far enough not to be a tap.
@@ -18,6 +21,11 @@ data Drag {
 var drag: Drag? = none
 pub live held_handle = @drag?.handle
 
+var finger_count = 0
+
+// Two fingers zoom or scroll, and never drag.
+tested claim if @finger_count > 1 { @drag is none }
+
 // Letting go makes the pull that's on show.
 tested claim if @drag is some(held) and held.notches is some(notches) {
   pulling.preview is some(shown)
@@ -25,7 +33,7 @@ tested claim if @drag is some(held) and held.notches is some(notches) {
     and (shown.pull.notches == notches or shown.stopped_by is not none)
 }
 
-// In the middle of a drag, a key, a second finger or another tab can change the clamps or the
+// In the middle of a drag, a key, another pointer or another tab can change the clamps or the
 // cords, or make another pull.
 task end_a_stale_drag {
   restart on pulling.clamps, pulling.start, pulling.pull_count
@@ -33,15 +41,39 @@ task end_a_stale_drag {
   cancel()
 }
 
+// This goes by touch events, since a finger's pointer is canceled as soon as it scrolls or zooms.
+// Each comes just after its pointer's event.
+pub fn watch_fingers() {
+  window.on_touchstart(event => land(event), passive: false)
+  window.on_touchend(event => @finger_count = event.touches.size)
+  window.on_touchcancel(event => @finger_count = event.touches.size)
+}
+
+fn land(event: TouchEvent) {
+  @finger_count = event.touches.size
+
+  // A listener that isn't passive can cancel any touch, except one that catches the page in
+  // mid-scroll.
+  is_scrolling = not event.cancelable
+  if @finger_count > 1 or is_scrolling { cancel() }
+}
+
 pub fn grab(handle: Part, event: PointerEvent) {
-  if event.button != 0 or @drag is not none or pulling.is_over { return }
+  if event.button != 0 or @drag is not none or @finger_count > 1 or pulling.is_over { return }
   head_start = pulling.tackle.drop_of(handle).to_float() - pulling.start.drop_of(handle).to_float()
-  @drag = Drag { handle, pointer_id: event.id, start_y: event.client_y, head_start }
+  @drag = Drag {
+    handle,
+    pointer_id: event.id,
+    start_y: event.client_y,
+    window_width: Window.size().0,
+    head_start,
+  }
 }
 
 // The event has to be the whole picture's, since its width gives the scale.
 pub fn follow(event: PointerEvent) {
   held = @drag else return
+  if Window.size().0 != held.window_width { return cancel() }
   pixels = event.client_y - held.start_y
   if event.id != held.pointer_id or (held.notches is none and pixels.abs() < 4.0) { return }
 

@@ -29,6 +29,7 @@ pub view Stage() {
     viewBox="0 0 {layout.width} {layout.height}"
     role="group"
     aria-label={if @is_pegboard { "Your pegboard" } else { "The castle" }}
+    on.mount={dragging.watch_fingers()}
     on.pointermove={
       dragging.follow(event)
       if @is_pegboard { spots.follow(@scene, event) }
