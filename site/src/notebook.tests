@@ -97,3 +97,23 @@ test "no figure is cut off or runs into another, however long it is and at any w
     expect tab.bounding_boxes(css(".yours")).all(box => box.x + box.width <= F64(width))
   }
 }
+
+test "a handle that's pulled while it's clamped shows both its jam and its clamp" {
+  tab = open_tab("/")
+  tab.click("Pull A")
+  tab.click("Clamp cord A")
+  tab.click("Pull B")
+  tab.click("Pull A")
+  lines: List<Text> = [
+    "jam clamp | 0 | 0 | 0 | 0",
+    "clamp | ↓4 | 0 | ↑4 | ↑4",
+    "↓4 | 0 | ↑4 | 0 | 0",
+  ]
+  expect notebook(tab) == lines
+  tab.reload()
+  expect notebook(tab) == lines
+
+  tab.click("Clamp the door")
+  tab.click("Pull A")
+  expect notebook(tab)[0] == "jam | 0 | clamp | 0 | 0"
+}
