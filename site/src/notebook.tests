@@ -1,5 +1,8 @@
+import json
 import test_tabs { css, open_tab, wait }
 import ./helpers { haul, notebook, readings, status, thread }
+import ./rules/castles
+import ./rules/notation
 
 with test_tabs
 
@@ -116,4 +119,38 @@ test "a handle that's pulled while it's clamped shows both its jam and its clamp
   tab.click("Clamp the door")
   tab.click("Pull A")
   expect notebook(tab)[0] == "jam | 0 | clamp | 0 | 0"
+}
+
+// Lists each handle's pull with each set of clamps.
+fn every_pull(parts: [Part]) -> List<Pull> {
+  var clamp_sets: List<List<Part>> = [[]]
+  for part in parts {
+    clamp_sets = clamp_sets + clamp_sets.map(clamps => clamps + [part])
+  }
+
+  parts
+    .filter(part => part.has_handle())
+    .flat_map(handle => clamp_sets.map(clamps => Pull { handle, clamps, notches: 1 }))
+}
+
+test "every line that could be saved shows just the clamps that were on for its pull" {
+  set_time_limit(120s)
+  tab = open_tab("/")
+  tab.click("Castle 8: Castle Gorgonzola")  // This has every part.
+  tab.click(each("1. Measure", "2. Rebuild"))
+  parts = castles.all[7].parts()
+  board = json.encode(notation.rig("a door"))
+
+  // A longer notebook only draws the lines that are in sight.
+  for pulls in every_pull(parts).chunks(32) {
+    progress = `{"board":{"cords":` + board + `},"notebook":` + json.encode(pulls) + "}"
+    tab.store(:local, "drawbridge", `{"castles":[[7,` + progress + "]]}")
+    wait(1s)
+    lines = notebook(tab)
+    expect lines.size == pulls.size
+    for i, line in lines {
+      cells = line.split('|').list()
+      expect parts.filter(part => cells[part.index()].contains("clamp")) == pulls[i].clamps
+    }
+  }
 }
