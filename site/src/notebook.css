@@ -15,6 +15,7 @@ small { grid-column: 1 / -1; font: 0.8rem var(--font-sans); color: var(--muted-f
 .pulled, .clamped { display: inline-block; border-radius: 1rem; padding: 0.1rem 0.45rem }
 .clamped { font-size: 0.72rem; padding-inline: 0.3rem; background: var(--clamp); color: #2b1400 }
 .pulled { width: auto; min-width: 2.5rem; text-align: center; color: white; font-weight: 700 }
+.pulled + .clamped { display: block; width: fit-content; margin: 0.15rem auto 0 }
 .pulled:hover { filter: brightness(1.15) }
 .pulled-a { background: var(--handle-a) }
 .pulled-b { background: var(--handle-b) }

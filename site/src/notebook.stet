@@ -117,9 +117,8 @@ view Cell(part: Part, pull: Pull, reading: Str) {
     >
       {reading}
     </button>
-  } else if pull.clamps.has(part) {
-    <span class="clamped">"clamp"</span>
-  } else {
+  } else if not pull.clamps.has(part) {
     <span class="distance" class.still={reading == "0"}>{reading}</span>
   }
+  if pull.clamps.has(part) { <span class="clamped">"clamp"</span> }
 }
