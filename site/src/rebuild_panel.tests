@@ -1,5 +1,5 @@
 import test_tabs { BrowserTab, css, open_tab }
-import ./helpers { notebook, thread }
+import ./helpers { haul, notebook, thread }
 
 with test_tabs
 
@@ -66,4 +66,58 @@ test "the box is opened for a peek only once that's confirmed" {
   expect tab.count(css(".rope")) == 3
   tab.click("Castle 2: Halfpint Keep")
   expect tab.count(css(".rope")) == 0
+}
+
+const warning = "If your rigging is wrong and your notebook doesn't show it, the mice add a pull. That costs a cheese."
+const cost = "That cost the cheese for solving it unaided."
+
+fn win_butter_gate(tab: BrowserTab) -> Int {
+  tab.click("Open the box")
+  haul(tab, "A", -6)
+  haul(tab, "B", 4)
+  tab.count(css(".cheeses li:not(.missed)"))
+}
+
+test "a check that costs a cheese is warned of, and says so just once" {
+  tab = open_tab("/")
+  tab.click("Pull A")
+  tab.click("2. Rebuild")
+  thread(tab, "A, Door")
+  expect tab.is_visible(warning)
+  tab.click("Check my rigging")
+  expect said(tab).ends_with("added a line: pull B with nothing clamped. {cost}")
+  expect not tab.is_visible(warning)
+  tab.click("Check my rigging")
+  expect said(tab).starts_with("Not yet.") and not said(tab).contains("cheese")
+
+  thread(tab, "B, Teaspoon; B, Ladle")
+  tab.click("Check my rigging")
+  expect win_butter_gate(tab) == 2
+  tab.click("Play this castle again")
+  tab.click("Start afresh")
+  tab.click("2. Rebuild")
+  expect tab.is_visible(warning)
+}
+
+test "a check that's free names no cost, and the warning stays until the rigging is accepted" {
+  tab = open_tab("/")
+  tab.click("Pull B")
+  tab.click("2. Rebuild")
+  thread(tab, "A, Door")
+  tab.click("Check my rigging")
+  expect said(tab).starts_with("Not yet.") and not said(tab).contains("cheese")
+  expect tab.is_visible(warning)
+  thread(tab, "B, Teaspoon; B, Ladle")
+  expect tab.is_visible(warning)
+  tab.click("Check my rigging")
+  expect not tab.is_visible(warning) and win_butter_gate(tab) == 3
+}
+
+test "after a peek, there's no warning and a check names no cost" {
+  tab = open_tab("/")
+  for control in ["Hint", "Peek behind the box", "Peek", "2. Rebuild"] { tab.click(control) }
+  thread(tab, "A, Door")
+  expect not tab.is_visible(warning)
+  tab.click("Check my rigging")
+  expect said(tab).ends_with("added a line: pull B with nothing clamped.")
 }
