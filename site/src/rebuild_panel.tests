@@ -1,5 +1,6 @@
-import test_tabs { BrowserTab, css, open_tab }
+import test_tabs { BrowserTab, css, open_tab, wait }
 import ./helpers { haul, notebook, thread }
+import ./rules/progress { Campaign }
 
 with test_tabs
 
@@ -120,4 +121,59 @@ test "after a peek, there's no warning and a check names no cost" {
   expect not tab.is_visible(warning)
   tab.click("Check my rigging")
   expect said(tab).ends_with("added a line: pull B with nothing clamped.")
+}
+
+fn has_unaided_cheese(tab: BrowserTab) -> Bool {
+  saved = tab.stored(:local, "drawbridge") else panic("the pegboard is saved")
+  campaign = Campaign.read(saved) else panic("what was saved can be read")
+  campaign.progress(:named(0)).has_earned(:unaided)
+}
+
+// Makes a check, and holds what the verdict says against what the save has lost.
+fn check_and_compare(tab: BrowserTab) -> Bool {
+  had_cheese = has_unaided_cheese(tab)
+  tab.click("Check my rigging")
+  is_lost = had_cheese and not has_unaided_cheese(tab)
+  expect said(tab).ends_with(cost) == is_lost and said(tab).contains("cheese") == is_lost
+  is_lost
+}
+
+test "whatever came before, the warning shows just when a check could cost, and no loss is silent" {
+  set_time_limit(120s)
+  tab = open_tab("/")
+  tab.click("2. Rebuild")
+  thread(tab, "A, Door")
+  fresh = tab.stored(:local, "drawbridge") else panic("the pegboard is saved")
+  flags = ["is_accepted", "has_peeked", "was_corrected", "has_spilled"]
+  var losses = 0
+  for number in 0..1 << flags.size {
+    var saved = copy fresh
+    for i, flag in flags {
+      if (number >> i) % 2 == 1 { saved = saved.replace("\"{flag}\":false", "\"{flag}\":true") }
+    }
+
+    tab.store(:local, "drawbridge", saved)
+    wait(1s)
+
+    // The pegboard is wrong and the notebook is empty, so this check costs if any could.
+    is_warned = tab.is_visible(warning)
+    expect check_and_compare(tab) == is_warned
+    expect not check_and_compare(tab) and not tab.is_visible(warning)
+    if is_warned { losses += 1 }
+  }
+
+  expect losses == 2  // Those are the fresh visit, with and without a spill.
+}
+
+test "a verdict goes by the save, when another tab has peeked or started afresh unseen" {
+  (seen, unseen) = each(("false", "true"), ("true", "false"))
+  tab = open_tab("/")
+  tab.click("2. Rebuild")
+  thread(tab, "A, Door")
+  fresh = tab.stored(:local, "drawbridge") else panic("the pegboard is saved")
+  tab.store(:local, "drawbridge", fresh.replace(`"has_peeked":false`, `"has_peeked":` + seen))
+  wait(1s)
+  behind = fresh.replace(`"has_peeked":false`, `"has_peeked":` + unseen)
+  tab.store(:local, "drawbridge", behind, is_heard: false)
+  expect check_and_compare(tab) == (unseen == "false")
 }
