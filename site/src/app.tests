@@ -25,6 +25,10 @@ test "a newcomer is invited to pull, and can read how to play" {
   expect tab.count(css("dialog figure")) == 3
   expect tab.has_text(css("dialog"), "Mystery castles. After the ten come a hundred more")
   expect tab.has_text(css("dialog"), "Choose Decimals, by the notebook")
+  expect tab.has_text(
+    css("dialog"),
+    "one for delivering the milk, one for solving it unaided, and one for not spilling a drop",
+  )
   tab.click("To the fridge!")
   expect tab.count(css("dialog")) == 0
   tab.click("Go to the pegboard")

@@ -30,6 +30,11 @@ pub view Help<T: Copy + Equal + Owned>(commands: [Command<T>], on.close) {
       <b>"more clamps tend to give simpler numbers."</b>
     </p>
     <p>
+      <b>"Three cheeses. "</b>
+      "A castle gives one for delivering the milk, one for solving it unaided, and one for not spilling a drop. "
+      "Unaided means that, until your rigging is accepted, you don't peek behind the box and no check makes the mice add a pull to your notebook."
+    </p>
+    <p>
       <b>"Fractions or decimals. "</b>
       "Choose Decimals, by the notebook, to read ↑3/2 as ↑1.5. "
       "They're rounded to two places, but the mice still go by the exact distances."

@@ -16,7 +16,7 @@ live advice: Text = if threading.refusal is some(reason) {
 }
 
 live is_refused = threading.refusal is not none
-  or threading.verdict is some(:contradicts_notebook | :shown_wrong(_))
+  or threading.verdict is some(:contradicts_notebook | :shown_wrong(_, _))
 
 fn go_on() {
   if threading.verdict == :accepted { navigation.go_to_step(:deliver) } else { threading.submit() }
@@ -72,8 +72,18 @@ pub view RebuildPanel() {
     } else {
       <button on.click={threading.put_down()}>"Drop this cord"</button>
     }
-    <button class="primary end" disabled={game.cords.is_empty()} on.click={go_on()}>
+    <button
+      class="primary end"
+      aria-describedby={if game.progress.is_cheese_at_stake() { "price" } else { none }}
+      disabled={game.cords.is_empty()}
+      on.click={go_on()}
+    >
       if threading.verdict == :accepted { "Open the box" } else { "Check my rigging" }
     </button>
   </div>
+  if game.progress.is_cheese_at_stake() {
+    <p id="price" class="price">
+      "If your rigging is wrong and your notebook doesn't show it, the mice add a pull. That costs a cheese."
+    </p>
+  }
 }

@@ -47,7 +47,7 @@ test "a wrong rigging that fits the notebook is shown a pull that it gets wrong"
   thread(tab, "A, Door; B, Teaspoon; B, Ladle")
   tab.click("Check my rigging")
   expect said(tab)
-    == "Not yet. Nothing in your notebook showed why, so the mice added a line: pull B with the teaspoon clamped."
+    == "Not yet. Nothing in your notebook showed why, so the mice added a line: pull B with the teaspoon clamped. {cost}"
   expect notebook(tab)[0] == "0 | ↓3 Yours: jam | 0 | clamp | ↑6 Yours: 0"
 
   tab.click("Check my rigging")

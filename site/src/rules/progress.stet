@@ -107,7 +107,7 @@ pub fn Progress.rebuild(edit self, seen: Pegboard, next: Pegboard) -> Bool {
   true
 }
 
-pub type Verdict = accepted | contradicts_notebook | shown_wrong(Pull)
+pub type Verdict = accepted | contradicts_notebook | shown_wrong(pull: Pull, costs_cheese: Bool)
 
 // Judges the pegboard. If it's wrong and the notebook doesn't show that yet, the mice add a pull
 // that does.
@@ -120,14 +120,20 @@ pub fn Progress.submit(edit self, castle: Castle) -> Verdict {
   // The mice only add a pull when the notebook didn't show the mistake, and only that counts as
   // help.
   claim (result == :contradicts_notebook) == (old @disagreements(castle) > 0)
-  claim if result is :shown_wrong(pull) {
+  claim if result is :shown_wrong(pull, _) {
     @notebook.first() == pull
   } else {
     @notebook == old @notebook
   }
 
   claim @was_corrected
-    == (old @was_corrected or (result is :shown_wrong(_) and not old @is_accepted))
+    == (old @was_corrected or (result is :shown_wrong(_, _) and not old @is_accepted))
+
+  // The verdict names a cost just when this check lost the cheese. A pull from the mice does that
+  // just when the cheese was said to be at stake.
+  claim (result is :shown_wrong(_, true))
+    == (old @has_earned(:unaided) and not @has_earned(:unaided))
+  claim if result is :shown_wrong(_, costs_cheese) { costs_cheese == old @is_cheese_at_stake() }
 
   if matching.is_match(castle.cords, @board.cords) {
     @is_accepted = true
@@ -139,9 +145,13 @@ pub fn Progress.submit(edit self, castle: Castle) -> Verdict {
     else panic("a castle's pulls settle all of its relationships")
   pull = Tackle(castle.cords).shortened(Pull { ..telling, notches: 4 })
   @note(pull)
+  costs_cheese = @is_cheese_at_stake()
   if not @is_accepted { @was_corrected = true }
-  :shown_wrong(pull)
+  :shown_wrong(pull, costs_cheese)
 }
+
+// Whether the cheese for solving it unaided can still be lost on this visit.
+pub fn Progress.is_cheese_at_stake(self) -> Bool { not @is_accepted and @has_earned(:unaided) }
 
 pub fn Progress.peek(edit self) {
   claim identical(self, Progress {

@@ -35,7 +35,7 @@ test "tinkering after a rigging is accepted costs nothing" {
   build(edit progress, "a door, b teaspoon, b ladle")
   expect progress.submit(castles.all[0]) == :accepted
   build(edit progress, "a ladle")
-  expect progress.submit(castles.all[0]) is :shown_wrong(_)
+  expect progress.submit(castles.all[0]) is :shown_wrong(_, false)
   progress.peek()
   progress.record(finished_delivery())
   expect progress.cheeses == 3

@@ -71,7 +71,9 @@ pub fn verdict(verdict: Verdict) -> Text {
     :accepted => "The mice approve! Your rigging has just the same relationships as theirs."
     :contradicts_notebook =>
       "Not yet. The red figures in the notebook show where your pegboard moves differently."
-    :shown_wrong(telling) =>
-      "Not yet. Nothing in your notebook showed why, so the mice added a line: {pull(telling)}."
+    :shown_wrong(telling, costs_cheese) => {
+      cost = if costs_cheese { " That cost the cheese for solving it unaided." } else { "" }
+      "Not yet. Nothing in your notebook showed why, so the mice added a line: {pull(telling)}.{cost}"
+    }
   }
 }
