@@ -176,3 +176,35 @@ test "choosing the castle or the step that's already open changes nothing, at an
     expect tab.screen() == shown
   }
 }
+
+const nearly =
+  "That's nearly there, but off by too little for decimals to show. Choose Fractions to see it."
+
+fn open_quarter_pound_fort() -> BrowserTab {
+  tab = open_life_size()
+  tab.click("Decimals")
+  tab.click("Castle 7: Quarter Pound Fort")
+  rig_and_open(
+    tab,
+    "A, Door; A, Wheel 1, B; Hook 1, Wheel 2, Beam; Hook 2, Teaspoon; Hook 2, Ladle",
+  )
+  haul(tab, "A", -6)
+  tab.click("Clamp cord B")
+  haul(tab, "A", 3)
+  tab.click("Clamp cord B")
+  tab
+}
+
+test "spoons that only read as if they were at the shelf get a note that says so" {
+  tab = open_quarter_pound_fort()
+  haul(tab, "B", -6)
+  expect readings(tab) == "↑2.65 ↑5.33 ↓2.65 ↓2 ↓2"
+  expect tab.count(css(".met")) == 0 and tab.is_visible(nearly)
+  tab.click("Fractions")
+  expect readings(tab).ends_with("↓407/204 ↓407/204") and not tab.is_visible(nearly)
+  tab.click("Decimals")
+  expect tab.is_visible(nearly)
+  tab.click("Clamp cord A")
+  haul(tab, "B", 1)
+  expect readings(tab).ends_with("↓1.75 ↓1.75") and not tab.is_visible(nearly)
+}
