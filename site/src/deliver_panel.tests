@@ -1,6 +1,7 @@
 import test_tabs { BrowserTab, css, wait }
 import ./helpers {
-  deliver_in_tipsy_turret, haul, notebook, open_life_size, point, readings, rig_and_open, status,
+  deliver_in_tipsy_turret, haul, notebook, open_life_size, open_with_save, point, readings,
+  rig_and_open, status,
 }
 
 with test_tabs
@@ -207,4 +208,55 @@ test "spoons that only read as if they were at the shelf get a note that says so
   tab.click("Clamp cord A")
   haul(tab, "B", 1)
   expect readings(tab).ends_with("↓1.75 ↓1.75") and not tab.is_visible(nearly)
+}
+
+// Whether the door, or both spoons, are written just as their goals are.
+fn goals_read(tab: BrowserTab, shelf: Str) -> [Bool; 2] {
+  (names, figures) = (tab.texts(css(".name")), tab.texts(css(".reading")))
+  door = names.find("Door") else panic("every castle has a door, and then its two spoons")
+  [figures[door] == "↓6", figures[door + 1] == shelf and figures[door + 2] == shelf]
+}
+
+// Fractions are exact, so the note is due just where decimals read as a goal and they don't.
+fn expect_note_if_misleading(tab: BrowserTab, shelf: Str) -> Bool {
+  tab.press_in("Fractions", "enter")
+  exact = goals_read(tab, shelf)
+  expect not tab.is_visible(nearly)
+  tab.press_in("Decimals", "enter")
+  is_misleading = goals_read(tab, shelf) != exact
+  expect tab.is_visible(nearly) == is_misleading
+  is_misleading
+}
+
+test "the note shows just when a reading misleads, from above or below and on either side of 0" {
+  set_time_limit(120s)
+
+  // Each of these ends within 0.005 of its shelf. A pull has the clamps to switch, and A's notches.
+  routes: List<(Int, Text, List<(List<Text>, Int)>)> = [
+    (89, "↓1", [([], -5), (["cord B"], 3), (["cord B", "the door"], -3)]),
+    (89, "↓1", [([], -4), (["cord B"], 4), (["cord B", "the door"], -5)]),
+    (91, "↑2", [([], -1), (["the door"], -4), (["the wooden spoon"], 2), ([], 6)]),
+    (91, "↑2", [([], 1), (["the door"], -3), (["the wooden spoon"], 1), ([], 6)]),
+  ]
+  (number, shelf, pulls) = routes[each(0..routes.size)]
+  accepted = `{"mysteries":[[` + "{number}" + `,{"is_accepted":true}]]}`
+  tab = open_with_save(accepted, address: "/#mystery-{number}")
+  tab.click("3. Lower the door")
+  for i, (switched, notches) in pulls {
+    for part in switched { tab.click("Clamp {part}") }
+    haul(tab, "A", notches)
+    expect expect_note_if_misleading(tab, shelf) == (i == pulls.size - 1)
+  }
+}
+
+test "the note follows the readings during a drag" {
+  set_time_limit(120s)
+  tab = open_quarter_pound_fort()
+  wait(2s)
+  point(tab, 203.0, 540.0)
+  tab.pointer_down()
+  for notches in [5, 6, 4] {
+    point(tab, 203.0, 540.0 - 11.0 * F64(notches))
+    expect expect_note_if_misleading(tab, "↓2") == (notches == 6)
+  }
 }
