@@ -1,5 +1,6 @@
 .outcome { display: grid; gap: 0.5rem }
 .spilled { color: var(--primary-text); font-weight: 700 }
+.nearly { font-size: 0.85rem; color: var(--primary-text) }
 h3 { margin: 0; font-size: 1.05rem; text-align: center }
 ul { margin: 0; padding: 0; list-style: none }
 li { display: flex; align-items: center; gap: 0.4rem; margin: 0.15rem 0; font-weight: 700 }

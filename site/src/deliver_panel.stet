@@ -3,9 +3,11 @@ import icons { Icon }
 import ./animation
 import ./game
 import ./navigation
+import ./preferences
 import ./pulling
 import ./rules/castles { castle_count }
 import ./rules/fraction { Fraction }
+import ./rules/goals
 import ./rules/progress { Cheese }
 import ./rules/tackle { travel }
 
@@ -34,6 +36,12 @@ pub view DeliverPanel() {
           "Bring the milk to its shelf, at {Fraction(@delivery.shelf).arrow_text()}"
         </Goal>
       </ul>
+      // The readings follow a drag, so this does too.
+      if goals.is_nearly_met(pulling.tackle, @delivery.shelf, preferences.numerals) {
+        <p class="nearly">
+          "That's nearly there, but off by too little for decimals to show. Choose Fractions to see it."
+        </p>
+      }
     }
   </div>
   <div class="row">
