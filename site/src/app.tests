@@ -1,4 +1,4 @@
-import test_tabs { css, open_tab }
+import test_tabs { BrowserTab, css, open_tab }
 import ./helpers { listed_cords, readings, thread }
 
 with test_tabs
@@ -84,4 +84,16 @@ test "nothing breaks under random clicks" {
   tab.click("Castle 8: Castle Gorgonzola")
   tab.click(step)
   tab.run_random_steps(80)
+}
+
+// The space above the title, or that between it and the picture, whichever is less.
+fn title_clearance(tab: BrowserTab) -> F64 {
+  title = tab.bounding_box(css("h1"))
+  min(title.y, tab.bounding_box(css(".frame")).y - title.y - title.height)
+}
+
+test "in a window that's 900 pixels wide, the title is clear of the top edge and the picture" {
+  tab = open_tab("/")
+  tab.resize(900, 700)
+  expect title_clearance(tab) >= 6.0
 }
