@@ -97,3 +97,13 @@ test "in a window that's 900 pixels wide, the title is clear of the top edge and
   tab.resize(900, 700)
   expect title_clearance(tab) >= 6.0
 }
+
+test "the title stays clear at every width, on two lines at most" {
+  set_time_limit(120s)
+  tab = open_tab("/")
+  for width in 320..=1600 by 20 {
+    tab.resize(width, 700)
+    expect title_clearance(tab) >= 6.0 and tab.bounding_box(css("h1")).height < 60.0
+    expect not tab.overflows_horizontally(css("h1"))
+  }
+}
