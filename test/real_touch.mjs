@@ -16,12 +16,12 @@ const server = createServer((request, response) => {
     response.writeHead(error ? 404 : 200, { "content-type": types[extname(path)] ?? "image/svg+xml" })
     response.end(bytes)
   })
-}).listen(process.env.PORT, "127.0.0.1")
+}).listen(0, "127.0.0.1")
 
 // Chromium takes commands on its file 3, answers on its file 4, and quits when they close.
 const profile = mkdtempSync(join(tmpdir(), "drawbridge-"))
 const chromium = spawn(
-  process.env.CHROME_PATH ?? "chromium",
+  process.env.CHROME ?? process.env.CHROME_PATH ?? "chromium",
   ["--headless", "--no-sandbox", "--remote-debugging-pipe", `--user-data-dir=${profile}`],
   { stdio: ["ignore", "ignore", "ignore", "pipe", "pipe"] },
 )
@@ -59,7 +59,7 @@ async function open(width, height) {
   sessionId = (await send("Target.attachToTarget", { targetId, flatten: true })).sessionId
   await send("Emulation.setDeviceMetricsOverride", { width, height, deviceScaleFactor: 1, mobile: true })
   await send("Emulation.setTouchEmulationEnabled", { enabled: true, maxTouchPoints: 5 })
-  await send("Page.navigate", { url: `http://127.0.0.1:${process.env.PORT}/` })
+  await send("Page.navigate", { url: `http://127.0.0.1:${server.address().port}/` })
   while (await readings() !== still) await sleep(50)
   await drawn()
 }
