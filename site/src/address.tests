@@ -1,17 +1,18 @@
 import test_tabs { BrowserTab, css, open_tab, wait }
 import ./helpers {
-  castle_name, choose_mystery, haul, listed_cords, notebook, open_with_save, readings, rig_and_open,
-  thread,
+  castle_name, choose_mystery, haul, listed_cords, notebook, readings, rig_and_open, thread,
 }
+import ./saves { open_with_saved_text, saved_text }
 
 with test_tabs
 
+// The page would fill in the fields that this leaves out, so any write to it shows.
 const at_castle_4 = `{"last_played":3,"castles":[[3,{"has_peeked":true,"cheeses":2}]]}`
 const notice = "Mystery castles are numbered 1 to 100."
 
 test "a link opens its castle whichever was played last, and one of the ten clears it" {
   set_time_limit(120s)
-  tab = open_with_save(at_castle_4, address: "/#mystery-37")
+  tab = open_with_saved_text(at_castle_4, address: "/#mystery-37")
   expect castle_name(tab) == "Mystery castle 37" and not tab.is_visible(notice)
   expect tab.is_visible("Go to the pegboard") and tab.count(css(".lifted, .rope")) == 0
   fresh = open_tab("/#mystery-37", browser: "fresh")
@@ -51,10 +52,10 @@ test "a visit with no ending reopens the mystery that a link opened" {
 
 test "a bad link is explained, and changes nothing" {
   set_time_limit(120s)
-  tab = open_with_save(at_castle_4, address: "/#mystery-{each("0", "101", "2.5", "", "%")}")
+  tab = open_with_saved_text(at_castle_4, address: "/#mystery-{each("0", "101", "2.5", "", "%")}")
   wait(1m)
   expect castle_name(tab) == "Cheddar Barbican" and tab.is_visible(notice)
-  expect tab.stored(:local, "drawbridge") == at_castle_4
+  expect saved_text(tab) == at_castle_4
   choose_mystery(tab, 1)
   wait(1s)
   expect not tab.is_visible(notice)

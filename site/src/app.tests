@@ -1,5 +1,6 @@
 import test_tabs { BrowserTab, css, open_tab }
 import ./helpers { listed_cords, readings, thread }
+import ./saves { Save, read_save, write_save }
 
 with test_tabs
 
@@ -58,7 +59,7 @@ test "the box says how many movable pulleys it hides" {
 
 test "damaged progress gives a fresh game" {
   tab = open_tab("/")
-  tab.store(:local, "drawbridge", `{"last_played":99}`)
+  write_save(tab, Save { last_played: 99 })
   tab.reload()
   tab.click("Pull A")
   expect tab.is_visible("Butter Gate") and readings(tab) == "↓4 0 ↑4 0 0"
@@ -68,8 +69,9 @@ test "a saved cord on a part that the castle lacks is left out, and the rest can
   tab = open_tab("/")
   tab.click("2. Rebuild")
   thread(tab, "A, Door; B, Teaspoon; B, Ladle; Beam, Hook 1")
-  saved = tab.stored(:local, "drawbridge") else panic("the pegboard is saved")
-  tab.store(:local, "drawbridge", saved.replace(`{"hook":"first"}`, `{"part":"c"}`))
+  var save = read_save(tab)
+  save.castles[0].board.cords[3].to = :part(:c)
+  write_save(tab, save)
   tab.reload()
   tab.click("2. Rebuild")
   tab.click("Check my rigging")

@@ -1,8 +1,8 @@
 import test_tabs { BrowserTab, css, wait }
 import ./helpers {
-  deliver_in_tipsy_turret, haul, notebook, open_life_size, open_with_save, point, readings,
-  rig_and_open, status,
+  deliver_in_tipsy_turret, haul, notebook, open_life_size, point, readings, rig_and_open, status,
 }
+import ./saves { Save, SavedCastle, open_with_save, write_save }
 
 with test_tabs
 
@@ -133,7 +133,7 @@ test "a peek costs a cheese, which can be won by playing again" {
 test "a delivery ends if another tab starts its castle afresh" {
   tab = open_tipsy_turret()
   haul(tab, "A", -1)
-  tab.store(:local, "drawbridge", "\{}")
+  write_save(tab, Save {})
   wait(1s)
   expect tab.is_disabled("3. Lower the door") and tab.is_visible("Go to the pegboard")
   expect readings(tab) == "0 0 0 0 0" and tab.count(css(".rope")) == 0
@@ -147,7 +147,7 @@ test "a finished delivery doesn't outlast its visit, when another tab starts afr
   rig_and_open(tab, answer)
   haul(tab, "A", -6)
   tab.click(step)
-  tab.store(:local, "drawbridge", "\{}")
+  write_save(tab, Save {})
   wait(1s)
 
   rig_and_open(tab, answer)
@@ -239,8 +239,9 @@ test "the note shows just when a reading misleads, from above or below and on ei
     (91, "↑2", [([], 1), (["the door"], -3), (["the wooden spoon"], 1), ([], 6)]),
   ]
   (number, shelf, pulls) = routes[each(0..routes.size)]
-  accepted = `{"mysteries":[[` + "{number}" + `,{"is_accepted":true}]]}`
-  tab = open_with_save(accepted, address: "/#mystery-{number}")
+  var save = Save {}
+  save.mysteries[number] = SavedCastle { is_accepted: true }
+  tab = open_with_save(save, address: "/#mystery-{number}")
   tab.click("3. Lower the door")
   for i, (switched, notches) in pulls {
     for part in switched { tab.click("Clamp {part}") }

@@ -1,4 +1,5 @@
 import test_tabs { BrowserTab, css, open_blank_tab, open_tab, role }
+import ./saves { saved_text }
 
 // The distances that are written under the parts, from left to right.
 pub fn readings(tab: BrowserTab) -> Text { tab.texts(css(".reading")).join(" ") }
@@ -10,13 +11,6 @@ pub fn castle_name(tab: BrowserTab) -> Text { tab.texts(css(".task h2")).join(""
 pub fn choose_mystery(tab: BrowserTab, number: Int) {
   tab.click("Mystery")
   tab.click(role(:button, "Mystery castle {number}"))
-}
-
-pub fn open_with_save(saved: Str, address: Str = "/") -> BrowserTab {
-  tab = open_blank_tab()
-  tab.store(:local, "drawbridge", saved)
-  tab.visit(address)
-  tab
 }
 
 // Opens the page at a size where one pixel is one unit of the picture.
@@ -98,9 +92,7 @@ pub fn deliver_in_tipsy_turret(tab: BrowserTab) {
 }
 
 // All that's shown and all that's saved, to compare before and after.
-pub fn everything(tab: BrowserTab) -> (Text, Text?) {
-  (tab.screen(), tab.stored(:local, "drawbridge"))
-}
+pub fn everything(tab: BrowserTab) -> (Text, Text?) { (tab.screen(), saved_text(tab)) }
 
 pub fn listed_cords(tab: BrowserTab) -> List<Text> {
   tab.texts(css("[aria-label='Your cords'] span"))

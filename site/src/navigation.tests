@@ -1,18 +1,19 @@
 import test_tabs { BrowserTab, css, open_tab, role }
 import ./helpers {
-  castle_name, choose_mystery, haul, listed_cords, notebook, open_with_save, readings, rig_and_open,
-  thread,
+  castle_name, choose_mystery, haul, listed_cords, notebook, readings, rig_and_open, thread,
 }
 import ./rules/fairness
 import ./rules/mysteries { MysteryNumber }
 import ./rules/wording
+import ./saves { Save, SavedCastle, open_with_save, open_with_saved_text }
 
 with test_tabs
 
 // Wins three cheeses in The Deep Freeze, with this many already won in each of the other nine.
 fn finish_the_ten(cheeses_each: Int) -> BrowserTab {
-  won = List.filled_by(9, index => "[{index},\{\"cheeses\":{cheeses_each}}]").join(",")
-  tab = open_with_save("\{\"last_played\":9,\"castles\":[{won}]}")
+  var save = Save { last_played: 9 }
+  for index in 0..9 { save.castles[index] = SavedCastle { cheeses: cheeses_each } }
+  tab = open_with_save(save)
   rig_and_open(
     tab,
     "Hook 1, A; Hook 2, B; Hook 3, B; Door, Wheel 1, Wheel 2, Teaspoon; Ladle, Wheel 3, Wooden",
@@ -101,7 +102,7 @@ const old_save = `{"last_played":2,"castles":[[0,{"notebook":[],"board":{"cords"
 
 test "an old save opens whole, and mystery 3 is kept apart from castle 3" {
   set_time_limit(120s)
-  tab = open_with_save(old_save)
+  tab = open_with_saved_text(old_save)
   expect castle_name(tab) == "Twin Spoon Tower"
   tab.click("Mystery")
   expect tab.is_visible("0 of 300 cheeses")
@@ -164,10 +165,13 @@ test "all hundred mysteries can be reached, at any width" {
   }
 }
 
-fn save_at_mystery_12(unwon: [Int]) -> Text {
-  won = mysteries.numbers.filter(number => not unwon.has(number))
-  entries = won.map(number => "[{number},\{\"cheeses\":1}]").join(",")
-  "\{\"last_mystery\":12,\"mysteries\":[{entries}]}"
+fn save_at_mystery_12(unwon: [Int]) -> Save {
+  var save = Save { last_mystery: 12 }
+  for number in mysteries.numbers {
+    if not unwon.has(number) { save.mysteries[number] = SavedCastle { cheeses: 1 } }
+  }
+
+  save
 }
 
 test "a surprise is a mystery that has no cheese and isn't open" {

@@ -1,8 +1,8 @@
-import json
 import test_tabs { css, open_tab, wait }
 import ./helpers { haul, notebook, readings, status, thread }
 import ./rules/castles
 import ./rules/notation
+import ./saves { Save, SavedBoard, SavedCastle, write_save }
 
 with test_tabs
 
@@ -139,12 +139,13 @@ test "every line that could be saved shows just the clamps that were on for its 
   tab.click("Castle 8: Castle Gorgonzola")  // This has every part.
   tab.click(each("1. Measure", "2. Rebuild"))
   parts = castles.all[7].parts()
-  board = json.encode(notation.rig("a door"))
+  board = SavedBoard { cords: notation.rig("a door") }
 
   // A longer notebook only draws the lines that are in sight.
   for pulls in every_pull(parts).chunks(32) {
-    progress = `{"board":{"cords":` + board + `},"notebook":` + json.encode(pulls) + "}"
-    tab.store(:local, "drawbridge", `{"castles":[[7,` + progress + "]]}")
+    var save = Save {}
+    save.castles[7] = SavedCastle { notebook: pulls, board }
+    write_save(tab, save)
     wait(1s)
     lines = notebook(tab)
     expect lines.size == pulls.size

@@ -1,8 +1,9 @@
 import test_tabs { BrowserTab, css, open_tab, wait }
 import ./helpers {
-  choose_mystery, haul, listed_cords, notebook, open_life_size, open_with_save, point, readings,
-  rig_and_open, thread,
+  choose_mystery, haul, listed_cords, notebook, open_life_size, point, readings, rig_and_open,
+  thread,
 }
+import ./saves { open_with_saved_text, saved_text }
 
 with test_tabs
 
@@ -96,7 +97,7 @@ const older_save = `{"last_played":1,"castles":[[1,{"notebook":[{"handle":"b","c
 
 test "an older save opens with fractions, and the choice reaches every tab, visit and castle" {
   set_time_limit(120s)
-  first = open_with_save(older_save)
+  first = open_with_saved_text(older_save)
   second = open_tab("/")
   expect chosen(first) == "Fractions" and notebook(second) == ["0 | ↓3 | 0 | ↑3/2 | ↑3/2"]
   first.click("Decimals")
@@ -124,12 +125,12 @@ test "switching changes nothing but the figures, at any step" {
   tab.click("Clamp the door")
   haul(tab, "B", 1)
   wait(2s)
-  (shown, drawn, progress) = (page_text(tab), positions(tab), tab.stored(:local, "drawbridge"))
+  (shown, drawn, progress) = (page_text(tab), positions(tab), saved_text(tab))
 
   tab.click("Decimals")
   expect page_text(tab) != shown
   expect page_text(tab) == shown.replace("↑3/2", "↑1.5").replace("↑1/2", "↑0.5")
-  expect positions(tab) == drawn and tab.stored(:local, "drawbridge") == progress
+  expect positions(tab) == drawn and saved_text(tab) == progress
   expect tab.count(css(".clamp[aria-pressed=true]")) == 1
   tab.click("Fractions")
   expect page_text(tab) == shown
@@ -176,14 +177,14 @@ test "the switch works by keyboard, even in the middle of a drag" {
 }
 
 test "a choice that can't be read gives fractions, and costs no progress" {
-  tab = open_with_save(older_save)
+  tab = open_with_saved_text(older_save)
   tab.store(:local, "drawbridge-numerals", `"roman"`)
   tab.reload()
   expect chosen(tab) == "Fractions" and notebook(tab) == ["0 | ↓3 | 0 | ↑3/2 | ↑3/2"]
 }
 
 test "the switch still works when the browser has no room to save it" {
-  tab = open_with_save(older_save)
+  tab = open_with_saved_text(older_save)
   tab.set_storage_full(true)
   tab.click("Decimals")
   expect notebook(tab) == ["0 | ↓3 | 0 | ↑1.5 | ↑1.5"]

@@ -1,6 +1,7 @@
 import test_tabs { BrowserTab, css, open_tab, wait }
 import ./helpers { haul, notebook, thread }
 import ./rules/progress { Campaign }
+import ./saves { SavedCastle, read_save, saved_text, write_save }
 
 with test_tabs
 
@@ -124,7 +125,7 @@ test "after a peek, there's no warning and a check names no cost" {
 }
 
 fn has_unaided_cheese(tab: BrowserTab) -> Bool {
-  saved = tab.stored(:local, "drawbridge") else panic("the pegboard is saved")
+  saved = saved_text(tab) else panic("the pegboard is saved")
   campaign = Campaign.read(saved) else panic("what was saved can be read")
   campaign.progress(:named(0)).has_earned(:unaided)
 }
@@ -143,16 +144,19 @@ test "whatever came before, the warning shows just when a check could cost, and 
   tab = open_tab("/")
   tab.click("2. Rebuild")
   thread(tab, "A, Door")
-  fresh = tab.stored(:local, "drawbridge") else panic("the pegboard is saved")
-  flags = ["is_accepted", "has_peeked", "was_corrected", "has_spilled"]
-  var losses = 0
-  for number in 0..1 << flags.size {
-    var saved = copy fresh
-    for i, flag in flags {
-      if (number >> i) % 2 == 1 { saved = saved.replace("\"{flag}\":false", "\"{flag}\":true") }
+  var save = read_save(tab), losses = 0
+
+  // Each bit of the number sets one of the save's four flags.
+  for bits in 0..16 {
+    save.castles[0] = SavedCastle {
+      ..save.castles[0],
+      is_accepted: bits & 1 != 0,
+      has_peeked: bits & 2 != 0,
+      was_corrected: bits & 4 != 0,
+      has_spilled: bits & 8 != 0,
     }
 
-    tab.store(:local, "drawbridge", saved)
+    write_save(tab, save)
     wait(1s)
 
     // The pegboard is wrong and the notebook is empty, so this check costs if any could.
@@ -166,14 +170,15 @@ test "whatever came before, the warning shows just when a check could cost, and 
 }
 
 test "a verdict goes by the save, when another tab has peeked or started afresh unseen" {
-  (seen, unseen) = each(("false", "true"), ("true", "false"))
+  (seen, unseen) = each((false, true), (true, false))
   tab = open_tab("/")
   tab.click("2. Rebuild")
   thread(tab, "A, Door")
-  fresh = tab.stored(:local, "drawbridge") else panic("the pegboard is saved")
-  tab.store(:local, "drawbridge", fresh.replace(`"has_peeked":false`, `"has_peeked":` + seen))
+  var save = read_save(tab)
+  save.castles[0].has_peeked = seen
+  write_save(tab, save)
   wait(1s)
-  behind = fresh.replace(`"has_peeked":false`, `"has_peeked":` + unseen)
-  tab.store(:local, "drawbridge", behind, is_heard: false)
-  expect check_and_compare(tab) == (unseen == "false")
+  save.castles[0].has_peeked = unseen
+  write_save(tab, save, is_heard: false)
+  expect check_and_compare(tab) == not unseen
 }

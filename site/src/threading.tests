@@ -2,6 +2,8 @@ import test_tabs { BrowserTab, css, wait }
 import ./helpers {
   listed_cords, notebook, open_pegboard, open_pegboard_with_touch, point, readings, thread,
 }
+import ./rules/rigging { Cord }
+import ./saves { read_save, write_save }
 
 with test_tabs
 
@@ -180,14 +182,9 @@ test "a cord that another tab cuts ends this tab's undo, verdict and pull" {
 
 // Another tab ties A to the door, and this one doesn't hear of it, as when it's frozen.
 fn miss_a_cord(tab: BrowserTab) {
-  text = tab.stored(:local, "drawbridge") else panic("the pegboard is saved")
-  cord = `{"from":{"part":"a"},"to":{"part":"door"}}`
-  tab.store(
-    :local,
-    "drawbridge",
-    text.replace(`"cords":[`, `"cords":[` + cord + ","),
-    is_heard: false,
-  )
+  var save = read_save(tab)
+  save.castles[0].board.cords.insert(0, Cord { from: :part(:a), to: :part(:door) })
+  write_save(tab, save, is_heard: false)
 }
 
 test "a cord that's tied in a tab that has fallen behind doesn't erase the other tab's" {

@@ -60,6 +60,16 @@ test "the ten and the mysteries are counted apart" {
   expect not campaign.is_complete()
 }
 
+test "whatever a save leaves out is read as a fresh game's" {
+  expect Campaign.read("\{}") == Campaign {}
+  sparse =
+    `{"mysteries":[[7,{"board":{"cords":[{"from":"nail","to":{"part":"a"}}]}}],[9,{"cheeses":1}]]}`
+  var campaign = Campaign {}
+  build(edit campaign.in_castle(:mystery(7)), "nail a")
+  campaign.in_castle(:mystery(9)).cheeses = 1
+  expect Campaign.read(sparse) == campaign
+}
+
 type Move = check_answer | check_guess | measure | peek | spill | finish | start_afresh
 
 fn spilled_delivery() -> Delivery {
