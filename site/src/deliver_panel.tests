@@ -1,7 +1,8 @@
 import test_tabs { BrowserTab, css, wait }
 import ./helpers {
-  deliver_in_tipsy_turret, haul, notebook, open_life_size, point, readings, rig_and_open, status,
+  deliver_in_tipsy_turret, haul, notebook, open_life_size, readings, rig_and_open, status,
 }
+import ./picture { above, below, handle_a, handle_b, notch, point }
 import ./saves { Save, SavedCastle, open_with_save, write_save }
 
 with test_tabs
@@ -81,10 +82,10 @@ test "a tilt of a tenth of a notch spills the milk, and costs a cheese" {
 
 test "a drag spills the milk as soon as the bucket tips, and can't be taken back" {
   tab = open_tipsy_turret()
-  point(tab, 109.0, 518.0)
+  point(tab, handle_a)
   tab.pointer_down()
-  point(tab, 109.0, 496.0)
-  point(tab, 109.0, 518.0)
+  point(tab, above(handle_a, 2.0 * notch))
+  point(tab, handle_a)
   tab.pointer_up()
   expect tab.count(css(".spill")) == 1 and readings(tab) == "↑2 ↓2/5 ↓2 ↓1 ↓4/5"
 }
@@ -254,10 +255,11 @@ test "the note follows the readings during a drag" {
   set_time_limit(120s)
   tab = open_quarter_pound_fort()
   wait(2s)
-  point(tab, 203.0, 540.0)
+  start = below(handle_b, 2.0 * notch)
+  point(tab, start)
   tab.pointer_down()
   for notches in [5, 6, 4] {
-    point(tab, 203.0, 540.0 - 11.0 * F64(notches))
+    point(tab, above(start, F64(notches) * notch))
     expect expect_note_if_misleading(tab, "↓2") == (notches == 6)
   }
 }

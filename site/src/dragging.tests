@@ -1,26 +1,29 @@
 import test_tabs { BrowserTab, css, open_tab, wait }
 import ./helpers {
-  deliver_in_tipsy_turret, everything, haul, notebook, open_life_size, open_with_touch, point,
-  put_finger, readings, slide_finger, status, thread,
+  deliver_in_tipsy_turret, everything, haul, notebook, open_life_size, open_with_touch, readings,
+  status, thread,
+}
+import ./picture {
+  Place, above, below, fridge, handle_a, handle_b, mouse_on_a, notch, point, put_finger,
+  slide_finger,
 }
 
 with test_tabs
 
-// Handle A rests at (109, 518), and a notch is 11 units.
 test "a handle follows the pointer a notch at a time, and is picked up again where it was left" {
   tab = open_life_size()
-  point(tab, 109.0, 518.0)
+  point(tab, handle_a)
   tab.pointer_down()
-  point(tab, 109.0, 541.0)
+  point(tab, below(handle_a, 23.0))
   expect readings(tab) == "↓2 0 ↑2 0 0"
-  point(tab, 109.0, 710.0)
+  point(tab, below(handle_a, 192.0))
   tab.pointer_up()
   expect readings(tab) == "↓6 0 ↑6 0 0"
 
   wait(2s)
-  point(tab, 109.0, 584.0)
+  point(tab, below(handle_a, 6.0 * notch))
   tab.pointer_down()
-  point(tab, 109.0, 507.0)
+  point(tab, above(handle_a, notch))
   tab.pointer_up()
   expect readings(tab) == "↑1 0 ↓1 0 0"
   expect status(tab) == "A went up 1 notch."
@@ -36,9 +39,9 @@ test "a tap on a handle makes the chosen pull" {
 test "a jammed handle stays where it is, however far it's dragged" {
   tab = open_life_size()
   tab.click("Clamp the door")
-  point(tab, 109.0, 518.0)
+  point(tab, handle_a)
   tab.pointer_down()
-  point(tab, 109.0, 600.0)
+  point(tab, below(handle_a, 82.0))
   wait(1s)
   expect tab.attribute(css("[data-part=a]"), "transform") == "translate(0 496.0)"
   tab.pointer_up()
@@ -68,11 +71,11 @@ test "the picture comes to rest where the readings say" {
 test "a drag that's abandoned, or brought back to rest, isn't written down" {
   tab = open_life_size()
   for is_abandoned in [true, false] {
-    point(tab, 109.0, 518.0)
+    point(tab, handle_a)
     tab.pointer_down()
-    point(tab, 109.0, 551.0)
+    point(tab, below(handle_a, 3.0 * notch))
     expect readings(tab) == "↓3 0 ↑3 0 0"
-    if is_abandoned { tab.press("escape") } else { point(tab, 109.0, 519.0) }
+    if is_abandoned { tab.press("escape") } else { point(tab, below(handle_a, 1.0)) }
     tab.pointer_up()
     expect readings(tab) == "0 0 0 0 0" and notebook(tab).is_empty()
     wait(2s)
@@ -80,9 +83,9 @@ test "a drag that's abandoned, or brought back to rest, isn't written down" {
 }
 
 fn drag_a_down_three(tab: BrowserTab) {
-  point(tab, 109.0, 518.0)
+  point(tab, handle_a)
   tab.pointer_down()
-  point(tab, 109.0, 551.0)
+  point(tab, below(handle_a, 3.0 * notch))
   expect readings(tab) == "↓3 0 ↑3 0 0"
 }
 
@@ -118,9 +121,9 @@ test "a drag stops where a part would leave its ruler, and letting go makes that
   tab = open_life_size()
   tab.click("Castle 3: Twin Spoon Tower")
   tab.click("Clamp the ladle")
-  point(tab, 203.0, 518.0)
+  point(tab, handle_b)
   tab.pointer_down()
-  point(tab, 203.0, 573.0)
+  point(tab, below(handle_b, 5.0 * notch))
   expect readings(tab) == "0 ↓3 0 ↑6 0"
   tab.pointer_up()
   expect notebook(tab) == ["0 | ↓3 | 0 | ↑6 | clamp"]
@@ -134,14 +137,14 @@ fn open_delivery_on_a_phone() -> BrowserTab {
 
 test "a pinch with one finger on a mouse and one on the fridge spills nothing" {
   set_time_limit(120s)
-  (mouse, fridge) = each((1, 2), (2, 1))
+  (on_mouse, on_fridge) = each((1, 2), (2, 1))
   tab = open_delivery_on_a_phone()
   for finger in 1..=2 {
-    put_finger(tab, if finger == mouse { 109.0 } else { 360.0 }, 560.0, finger: finger)
+    put_finger(tab, if finger == on_mouse { mouse_on_a } else { fridge }, finger: finger)
   }
 
-  slide_finger(tab, 60.0, 640.0, finger: mouse)
-  slide_finger(tab, 440.0, 480.0, finger: fridge)
+  slide_finger(tab, (60.0, 640.0), finger: on_mouse)
+  slide_finger(tab, (440.0, 480.0), finger: on_fridge)
   for finger in 1..=2 { tab.finger_up(finger: finger) }
   expect readings(tab) == "0 0 0 0 0" and tab.count(css(".spill")) == 0
 
@@ -154,41 +157,41 @@ test "a second finger that comes late drops the drag, but doesn't take back a sp
   set_time_limit(120s)
   tab = open_delivery_on_a_phone()
   tab.click("Clamp cord B")
-  put_finger(tab, 109.0, 518.0)
-  slide_finger(tab, 109.0, 496.0)
+  put_finger(tab, handle_a)
+  slide_finger(tab, above(handle_a, 2.0 * notch))
   expect readings(tab) == "↑2 0 ↓2 ↓1 ↓1"
-  put_finger(tab, 360.0, 560.0, finger: 2)
+  put_finger(tab, fridge, finger: 2)
   for finger in 1..=2 { tab.finger_up(finger: finger) }
   expect readings(tab) == "0 0 0 0 0"
 
   tab.click("Clamp cord B")
   wait(2s)
-  put_finger(tab, 109.0, 518.0)
-  slide_finger(tab, 109.0, 560.0)
+  put_finger(tab, handle_a)
+  slide_finger(tab, mouse_on_a)
   expect readings(tab) == "↓1 ↑1/5 ↑1 ↑1/2 ↑2/5" and tab.count(css(".spill")) == 1
-  put_finger(tab, 360.0, 560.0, finger: 2)
+  put_finger(tab, fridge, finger: 2)
   for finger in 1..=2 { tab.finger_up(finger: finger) }
   expect readings(tab) == "↓1 ↑1/5 ↑1 ↑1/2 ↑2/5" and tab.count(css(".spill")) == 1
 }
 
 type Gesture = lift_handle_first | lift_other_first | spread | scroll | carry_on_alone
 
-// Finger 1 is on A's mouse, and finger 2 is at `x` and `y`. Neither leaves the screen until the
+// Finger 1 is on A's mouse, and finger 2 is at `other`. Neither leaves the screen until the
 // readings have been checked.
-fn gesture_and_lift(tab: BrowserTab, gesture: Gesture, x: F64, y: F64) {
+fn gesture_and_lift(tab: BrowserTab, gesture: Gesture, other: Place) {
   match gesture {
     :lift_handle_first | :lift_other_first => {}
     :spread => {
-      slide_finger(tab, 60.0, 640.0)
-      slide_finger(tab, x + 10.0, y - 40.0, finger: 2)
+      slide_finger(tab, (60.0, 640.0))
+      slide_finger(tab, (other.0 + 10.0, other.1 - 40.0), finger: 2)
     }
     :scroll => {
-      slide_finger(tab, 109.0, 500.0)
-      slide_finger(tab, x, y - 60.0, finger: 2)
+      slide_finger(tab, above(mouse_on_a, 60.0))
+      slide_finger(tab, above(other, 60.0), finger: 2)
     }
     :carry_on_alone => {
       tab.finger_up(finger: 2)
-      slide_finger(tab, 109.0, 620.0)
+      slide_finger(tab, below(mouse_on_a, 60.0))
     }
   }
 
@@ -202,13 +205,13 @@ test "two fingers change nothing, wherever and whenever the other lands, and wha
   set_time_limit(120s)
 
   // The other finger is on the fridge, handle B, a peg, the header, or "Pull B" below the picture.
-  (step, x, y) = each(
-    ("1. Measure", 360.0, 560.0),
-    ("2. Rebuild", 360.0, 560.0),
-    ("3. Lower the door", 203.0, 530.0),
-    ("3. Lower the door", 445.0, 392.0),
-    ("3. Lower the door", 400.0, -170.0),
-    ("3. Lower the door", 660.0, 910.0),
+  (step, other) = each(
+    ("1. Measure", fridge),
+    ("2. Rebuild", fridge),
+    ("3. Lower the door", (203.0, 530.0)),
+    ("3. Lower the door", (445.0, 392.0)),
+    ("3. Lower the door", (400.0, -170.0)),
+    ("3. Lower the door", (660.0, 910.0)),
   )
   tab = open_delivery_on_a_phone()
   tab.click(step)
@@ -216,10 +219,10 @@ test "two fingers change nothing, wherever and whenever the other lands, and wha
   for gesture in Gesture.all {
     for is_handle_first in [true, false] {
       tab.scroll_by(css("html"), 0.0, -5000.0)
-      if is_handle_first { put_finger(tab, 109.0, 560.0) }
-      put_finger(tab, x, y, finger: 2)
-      if not is_handle_first { put_finger(tab, 109.0, 560.0) }
-      gesture_and_lift(tab, gesture, x, y)
+      if is_handle_first { put_finger(tab, mouse_on_a) }
+      put_finger(tab, other, finger: 2)
+      if not is_handle_first { put_finger(tab, mouse_on_a) }
+      gesture_and_lift(tab, gesture, other)
       expect everything(tab) == before
     }
   }
@@ -233,23 +236,26 @@ test "a mouse can't drag a handle while two fingers are on the screen" {
   set_time_limit(120s)
   is_mouse_first = each(true, false)
   tab = open_with_touch(1400, 804)
-  point(tab, 109.0, 518.0)
+  point(tab, handle_a)
   if is_mouse_first { tab.pointer_down() }
-  for finger in 1..=2 { put_finger(tab, 300.0 * F64(finger), 200.0, finger: finger) }
+  for finger in 1..=2 {
+    put_finger(tab, (300.0 * F64(finger), 200.0), finger: finger)
+  }
+
   if not is_mouse_first { tab.pointer_down() }
-  point(tab, 109.0, 551.0)
+  point(tab, below(handle_a, 3.0 * notch))
   tab.pointer_up()
   expect readings(tab) == "0 0 0 0 0" and notebook(tab).is_empty()
 }
 
 test "zooming the browser while a handle is held doesn't pull it" {
   tab = open_life_size()
-  point(tab, 109.0, 518.0)
+  point(tab, handle_a)
   tab.pointer_down()
 
   // At 125%, the window is a fifth fewer pixels across, and a still pointer is at another of them.
   tab.resize(1120, 643, pixel_ratio: 1.25)
-  point(tab, 109.0, 530.0)
+  point(tab, below(handle_a, 12.0))
   tab.pointer_up()
   expect readings(tab) == "0 0 0 0 0" and notebook(tab).is_empty()
 }

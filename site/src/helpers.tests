@@ -40,30 +40,6 @@ pub fn open_pegboard_with_touch() -> BrowserTab {
   tab
 }
 
-// Moves the pointer to a point of the picture.
-pub fn point(tab: BrowserTab, x: F64, y: F64) { tab.point_at(css(".stage"), x, y) }
-
-// These two take a point of the picture. They go by way of the page, since a step that names the
-// picture would first scroll to it.
-pub fn put_finger(tab: BrowserTab, x: F64, y: F64, finger: Int = 1) {
-  (left, top) = on_page(tab, x, y)
-  tab.finger_down(css("html"), left, top, finger: finger)
-}
-
-pub fn slide_finger(tab: BrowserTab, x: F64, y: F64, finger: Int = 1) {
-  (left, top) = on_page(tab, x, y)
-  tab.finger_move(css("html"), left, top, finger: finger)
-}
-
-fn on_page(tab: BrowserTab, x: F64, y: F64) -> (F64, F64) {
-  picture = tab.bounding_box(css(".stage"))
-  scale = picture.width / 880.0
-  (picture.x + x * scale, picture.y + scrolled(tab) + y * scale)
-}
-
-// How far down the page has been scrolled, in pixels.
-pub fn scrolled(tab: BrowserTab) -> F64 { -tab.bounding_box(css("html")).y }
-
 // The notebook's lines, with the cells of each from left to right.
 pub fn notebook(tab: BrowserTab) -> List<Text> {
   columns = tab.count(css(".notebook th"))

@@ -1,8 +1,8 @@
 import test_tabs { BrowserTab, css, open_tab, wait }
 import ./helpers {
-  choose_mystery, haul, listed_cords, notebook, open_life_size, point, readings, rig_and_open,
-  thread,
+  choose_mystery, haul, listed_cords, notebook, open_life_size, readings, rig_and_open, thread,
 }
+import ./picture { below, handle_b, notch, point }
 import ./saves { open_with_saved_text, saved_text }
 
 with test_tabs
@@ -161,9 +161,9 @@ test "switching leaves a cord in hand, and the pegboard's undo" {
 test "the switch works by keyboard, even in the middle of a drag" {
   tab = open_life_size()
   tab.click("Castle 2: Halfpint Keep")
-  point(tab, 203.0, 518.0)
+  point(tab, handle_b)
   tab.pointer_down()
-  point(tab, 203.0, 551.0)
+  point(tab, below(handle_b, 3.0 * notch))
   tab.focus("Pull B")
   tab.press("tab")
   tab.press("tab")

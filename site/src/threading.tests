@@ -1,6 +1,9 @@
 import test_tabs { BrowserTab, css, wait }
 import ./helpers {
-  listed_cords, notebook, open_pegboard, open_pegboard_with_touch, point, readings, thread,
+  listed_cords, notebook, open_pegboard, open_pegboard_with_touch, readings, thread,
+}
+import ./picture {
+  beam, cord_from_a, eyelet_a, eyelet_b, first_wheel, mid_air, point, put_finger, slide_finger,
 }
 import ./rules/rigging { Cord }
 import ./saves { read_save, write_save }
@@ -26,11 +29,11 @@ test "the pegboard obeys the player's cords, and its pulls aren't written in the
 
 test "a cord can be dragged from spot to spot" {
   tab = open_pegboard()
-  for (from, to) in [((109.0, 350.0), (324.0, 184.0)), ((324.0, 184.0), (600.0, 24.0))] {
-    point(tab, from.0, from.1)
+  for (from, to) in [(eyelet_a, first_wheel), (first_wheel, beam)] {
+    point(tab, from)
     tab.pointer_down()
-    point(tab, 250.0, 120.0)
-    point(tab, to.0, to.1)
+    point(tab, mid_air)
+    point(tab, to)
     tab.pointer_up()
   }
 
@@ -39,9 +42,9 @@ test "a cord can be dragged from spot to spot" {
 
 test "one stroke of a finger takes a cord under a wheel and up to the beam" {
   tab = open_pegboard_with_touch()
-  tab.finger_down(css(".stage"), 203.0, 350.0)
-  for (x, y) in [(300.0, 280.0), (480.0, 186.0), (486.0, 180.0), (500.0, 24.0)] {
-    tab.finger_move(css(".stage"), x, y)
+  put_finger(tab, eyelet_b)
+  for place in [(300.0, 280.0), (480.0, 186.0), (486.0, 180.0), (500.0, 24.0)] {
+    slide_finger(tab, place)
   }
 
   tab.finger_up()
@@ -52,9 +55,9 @@ test "one stroke of a finger takes a cord under a wheel and up to the beam" {
 
 test "a drag that's let go in mid-air leaves the cord in hand, to be finished by a click" {
   tab = open_pegboard()
-  point(tab, 109.0, 350.0)
+  point(tab, eyelet_a)
   tab.pointer_down()
-  point(tab, 250.0, 120.0)
+  point(tab, mid_air)
   tab.pointer_up()
   expect tab.count(css(".loose")) == 1 and listed_cords(tab).is_empty()
   thread(tab, "Door")
@@ -120,7 +123,7 @@ test "cuts can be undone and redone, but not into another castle" {
 test "a click on a cord cuts it" {
   tab = open_pegboard()
   thread(tab, "A, Door; B, Ladle")
-  point(tab, 109.0, 200.0)
+  point(tab, cord_from_a)
   tab.pointer_down()
   tab.pointer_up()
   expect listed_cords(tab) == ["B – Ladle"]
