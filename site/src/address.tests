@@ -1,6 +1,7 @@
 import test_tabs { BrowserTab, css, open_tab, wait }
 import ./helpers {
-  castle_name, choose_mystery, haul, listed_cords, notebook, readings, rig_and_open, thread,
+  castle_name, choose_mystery, haul, listed_cords, mystery_1_answer, notebook, readings,
+  rig_and_open, thread,
 }
 import ./saves { open_with_saved_text, saved_text }
 
@@ -112,7 +113,7 @@ test "a question about one castle can't be answered in the one that a link opens
     tab.click("Hint")
     tab.click("Peek behind the box")
   } else {
-    rig_and_open(tab, "Hook 1, A; Hook 1, Ladle; B, Wheel 1, Teaspoon; C, Door")
+    rig_and_open(tab, mystery_1_answer)
     haul(tab, "C", -6)
     haul(tab, "B", 6)
     tab.click("Play this castle again")

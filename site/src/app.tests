@@ -1,5 +1,5 @@
 import test_tabs { BrowserTab, css, open_tab }
-import ./helpers { listed_cords, readings, thread }
+import ./helpers { butter_gate_answer, listed_cords, readings, thread }
 import ./saves { Save, read_save, write_save }
 
 with test_tabs
@@ -68,7 +68,7 @@ test "damaged progress gives a fresh game" {
 test "a saved cord on a part that the castle lacks is left out, and the rest can be checked" {
   tab = open_tab("/")
   tab.click("2. Rebuild")
-  thread(tab, "A, Door; B, Teaspoon; B, Ladle; Beam, Hook 1")
+  thread(tab, "{butter_gate_answer}; Beam, Hook 1")
   var save = read_save(tab)
   save.castles[0].board.cords[3].to = :part(:c)
   write_save(tab, save)

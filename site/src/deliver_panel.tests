@@ -1,6 +1,7 @@
 import test_tabs { BrowserTab, css, wait }
 import ./helpers {
-  deliver_in_tipsy_turret, haul, notebook, open_life_size, readings, rig_and_open, status,
+  butter_gate_answer, cheeses_won, deliver_in_tipsy_turret, haul, notebook, open_life_size,
+  readings, rig_and_open, status, three_crumb_answer,
 }
 import ./picture { above, below, handle_a, handle_b, notch, point }
 import ./saves { Save, SavedCastle, open_with_save, write_save }
@@ -13,12 +14,10 @@ fn open_tipsy_turret() -> BrowserTab {
   tab
 }
 
-fn cheeses_won(tab: BrowserTab) -> List<Text> { tab.texts(css(".cheeses li:not(.missed)")) }
-
 test "a castle is played from start to finish" {
   tab = open_life_size()
   expect tab.is_disabled("3. Lower the door")
-  rig_and_open(tab, "A, Door; B, Teaspoon; B, Ladle")
+  rig_and_open(tab, butter_gate_answer)
   expect tab.texts(css(".outcome li"))
     == ["Lower the door to ↓6", "Bring the milk to its shelf, at ↑4"]
 
@@ -43,7 +42,7 @@ test "a castle is played from start to finish" {
 
 test "an empty notebook doesn't promise to write down a delivery's pulls" {
   tab = open_life_size()
-  rig_and_open(tab, "A, Door; B, Teaspoon; B, Ladle")
+  rig_and_open(tab, butter_gate_answer)
   haul(tab, "A", -2)
   expect tab.is_visible("Pulls are written down here while you measure, but not during a delivery.")
   tab.click("1. Measure")
@@ -54,7 +53,7 @@ test "a castle can still be won when the browser has no room to save it" {
   tab = open_life_size()
   tab.click("Pull A")
   tab.set_storage_full(true)
-  rig_and_open(tab, "A, Door; B, Teaspoon; B, Ladle")
+  rig_and_open(tab, butter_gate_answer)
   haul(tab, "A", -6)
   haul(tab, "B", 4)
   expect cheeses_won(tab).size == 3
@@ -115,8 +114,7 @@ test "a peek costs a cheese, which can be won by playing again" {
   tab.click("Hint")
   tab.click("Peek behind the box")
   tab.click("Peek")
-  answer = "A, Door; A, Wheel 1, Teaspoon; Hook 1, Teaspoon; Hook 1, Ladle"
-  rig_and_open(tab, answer)
+  rig_and_open(tab, three_crumb_answer)
   haul(tab, "A", -6)
   expect cheeses_won(tab) == ["Milk delivered", "Not a drop spilled"]
 
@@ -126,7 +124,7 @@ test "a peek costs a cheese, which can be won by playing again" {
   tab.click("Play this castle again")
   tab.click("Start afresh")
   expect tab.count(css(".rope")) == 0 and tab.count(css(".lit")) == 2
-  rig_and_open(tab, answer)
+  rig_and_open(tab, three_crumb_answer)
   haul(tab, "A", -6)
   expect tab.count(css(".lit")) == 3
 }
@@ -142,16 +140,15 @@ test "a delivery ends if another tab starts its castle afresh" {
 
 test "a finished delivery doesn't outlast its visit, when another tab starts afresh at any step" {
   step = each("1. Measure", "2. Rebuild")
-  answer = "A, Door; A, Wheel 1, Teaspoon; Hook 1, Teaspoon; Hook 1, Ladle"
   tab = open_life_size()
   tab.click("Castle 5: Three Crumb Bastion")
-  rig_and_open(tab, answer)
+  rig_and_open(tab, three_crumb_answer)
   haul(tab, "A", -6)
   tab.click(step)
   write_save(tab, Save {})
   wait(1s)
 
-  rig_and_open(tab, answer)
+  rig_and_open(tab, three_crumb_answer)
   expect cheeses_won(tab).is_empty() and readings(tab) == "0 0 0 0"
   haul(tab, "A", -6)
   expect cheeses_won(tab).size == 3 and tab.count(css(".lit")) == 3

@@ -1,12 +1,21 @@
 import test_tabs { BrowserTab, css, open_blank_tab, open_tab, role }
 import ./saves { saved_text }
 
+// The mice's cords, as `thread` takes them.
+pub const butter_gate_answer = "A, Door; B, Teaspoon; B, Ladle"
+pub const halfpint_keep_answer = "A, Door; B, Wheel 1, Beam; Hook 1, Teaspoon; Hook 1, Ladle"
+pub const three_crumb_answer = "A, Door; A, Wheel 1, Teaspoon; Hook 1, Teaspoon; Hook 1, Ladle"
+pub const mystery_1_answer = "Hook 1, A; Hook 1, Ladle; B, Wheel 1, Teaspoon; C, Door"
+
 // The distances that are written under the parts, from left to right.
 pub fn readings(tab: BrowserTab) -> Text { tab.texts(css(".reading")).join(" ") }
 
 pub fn status(tab: BrowserTab) -> Text { tab.texts(css(".controls [role=status]")).join("") }
 
 pub fn castle_name(tab: BrowserTab) -> Text { tab.texts(css(".task h2")).join("") }
+
+// The cheeses that the delivery on show has won.
+pub fn cheeses_won(tab: BrowserTab) -> List<Text> { tab.texts(css(".cheeses li:not(.missed)")) }
 
 pub fn choose_mystery(tab: BrowserTab, number: Int) {
   tab.click("Mystery")

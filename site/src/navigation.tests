@@ -1,6 +1,7 @@
 import test_tabs { BrowserTab, css, open_tab, role }
 import ./helpers {
-  castle_name, choose_mystery, haul, listed_cords, notebook, readings, rig_and_open, thread,
+  castle_name, cheeses_won, choose_mystery, haul, listed_cords, mystery_1_answer, notebook,
+  readings, rig_and_open, thread,
 }
 import ./rules/fairness
 import ./rules/mysteries { MysteryNumber }
@@ -45,13 +46,13 @@ test "the ten are finished without a mystery, and lead on to the first of those"
   expect tab.has_text(css(".hint"), "2 × A + B + teaspoon = 0")
 
   tab.reload()
-  rig_and_open(tab, "Hook 1, A; Hook 1, Ladle; B, Wheel 1, Teaspoon; C, Door")
+  rig_and_open(tab, mystery_1_answer)
   haul(tab, "A", 1)
   tab.click("Fetch more milk")
   haul(tab, "C", -6)
   haul(tab, "B", 6)
   expect readings(tab) == "↑2 ↓6 ↑6 ↓6 ↑2 ↑2"
-  expect tab.texts(css(".cheeses li:not(.missed)")) == ["Milk delivered", "Solved unaided"]
+  expect cheeses_won(tab) == ["Milk delivered", "Solved unaided"]
   expect not tab.has_text(css(".outcome"), "of 30 cheeses.")
 }
 
@@ -80,7 +81,7 @@ test "the first and last mysteries of each size are won, and count only among th
     if number is 11 | 51 { tab.click("Next castle") } else { choose_mystery(tab, number) }
     expect castle_name(tab) == "Mystery castle {number}"
     win_backward(tab, number, delivery)
-    expect tab.count(css(".block")) == pulleys and tab.count(css(".cheeses li:not(.missed)")) == 3
+    expect tab.count(css(".block")) == pulleys and cheeses_won(tab).size == 3
     expect tab.is_visible("Next castle") == (number < 100)
   }
 

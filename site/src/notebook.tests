@@ -121,8 +121,8 @@ test "a handle that's pulled while it's clamped shows both its jam and its clamp
   expect notebook(tab)[0] == "jam | 0 | clamp | 0 | 0"
 }
 
-// Lists each handle's pull with each set of clamps.
-fn every_pull(parts: [Part]) -> List<Pull> {
+// Lists each handle's pull with each set of clamps, even those that clamp the handle itself.
+fn every_possible_line(parts: [Part]) -> List<Pull> {
   var clamp_sets: List<List<Part>> = [[]]
   for part in parts {
     clamp_sets = clamp_sets + clamp_sets.map(clamps => clamps + [part])
@@ -142,7 +142,7 @@ test "every line that could be saved shows just the clamps that were on for its 
   board = SavedBoard { cords: notation.rig("a door") }
 
   // A longer notebook only draws the lines that are in sight.
-  for pulls in every_pull(parts).chunks(32) {
+  for pulls in every_possible_line(parts).chunks(32) {
     var save = Save {}
     save.castles[7] = SavedCastle { notebook: pulls, board }
     write_save(tab, save)

@@ -1,13 +1,12 @@
 import test_tabs { BrowserTab, css, open_tab, wait }
 import ./helpers {
-  choose_mystery, haul, listed_cords, notebook, open_life_size, readings, rig_and_open, thread,
+  choose_mystery, halfpint_keep_answer, haul, listed_cords, notebook, open_life_size, readings,
+  rig_and_open, thread,
 }
 import ./picture { below, handle_b, notch, point }
 import ./saves { open_with_saved_text, saved_text }
 
 with test_tabs
-
-const halving_cords = "A, Door; B, Wheel 1, Beam; Hook 1, Teaspoon; Hook 1, Ladle"
 
 fn chosen(tab: BrowserTab) -> Text { tab.texts(css(".notebook [aria-pressed=true]")).join(" ") }
 
@@ -53,7 +52,7 @@ test "red figures are decimals, and a jam reads as it did" {
   tab.click("Clamp the door")
   haul(tab, "A", 3)
   tab.click("2. Rebuild")
-  thread(tab, halving_cords)
+  thread(tab, halfpint_keep_answer)
   expect notebook(tab)
     == ["jam | 0 | clamp | 0 | 0", "0 | ↓3 | 0 | ↑3 Yours: ↑1.5 | ↑3 Yours: ↑1.5"]
   expect tab.texts(css(".score")) == ["Your pegboard fits 1 of 2. Its figures are in red."]
@@ -80,7 +79,7 @@ test "a figure that rounds to the castle's is still red, and a note says how to 
 test "a delivery goes on after a switch, and starting afresh keeps the choice" {
   tab = open_tab("/")
   tab.click("Castle 2: Halfpint Keep")
-  rig_and_open(tab, halving_cords)
+  rig_and_open(tab, halfpint_keep_answer)
   haul(tab, "B", 5)
   tab.click("Decimals")
   expect readings(tab) == "0 ↓5 0 ↑2.5 ↑2.5"
@@ -119,7 +118,7 @@ test "switching changes nothing but the figures, at any step" {
   tab = open_tab("/")
   tab.click("Castle 2: Halfpint Keep")
   haul(tab, "B", 3)
-  rig_and_open(tab, halving_cords)
+  rig_and_open(tab, halfpint_keep_answer)
   haul(tab, "B", 2)
   tab.click(step)
   tab.click("Clamp the door")

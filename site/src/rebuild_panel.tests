@@ -1,5 +1,5 @@
 import test_tabs { BrowserTab, css, open_tab, wait }
-import ./helpers { haul, notebook, thread }
+import ./helpers { butter_gate_answer, cheeses_won, haul, notebook, thread }
 import ./rules/progress { Campaign }
 import ./saves { SavedCastle, read_save, saved_text, write_save }
 
@@ -45,7 +45,7 @@ test "a wrong rigging that fits the notebook is shown a pull that it gets wrong"
   tab.click("Pull A")
   tab.click("Pull B")
   tab.click("2. Rebuild")
-  thread(tab, "A, Door; B, Teaspoon; B, Ladle")
+  thread(tab, butter_gate_answer)
   tab.click("Check my rigging")
   expect said(tab)
     == "Not yet. Nothing in your notebook showed why, so the mice added a line: pull B with the teaspoon clamped. {cost}"
@@ -77,7 +77,7 @@ fn win_butter_gate(tab: BrowserTab) -> Int {
   tab.click("Open the box")
   haul(tab, "A", -6)
   haul(tab, "B", 4)
-  tab.count(css(".cheeses li:not(.missed)"))
+  cheeses_won(tab).size
 }
 
 test "a check that costs a cheese is warned of, and says so just once" {

@@ -1,6 +1,7 @@
 import test_tabs { BrowserTab, css, wait }
 import ./helpers {
-  listed_cords, notebook, open_pegboard, open_pegboard_with_touch, readings, thread,
+  butter_gate_answer, listed_cords, notebook, open_pegboard, open_pegboard_with_touch, readings,
+  thread,
 }
 import ./picture {
   beam, cord_from_a, eyelet_a, eyelet_b, first_wheel, mid_air, point, put_finger, slide_finger,
@@ -159,7 +160,7 @@ test "what another tab does away from this pegboard leaves its undo, verdict and
     ["Castle 2: Halfpint Keep", "2. Rebuild", "Tie to A", "Tie to B"],
   ]
   (one, other) = (open_pegboard(), open_pegboard())
-  thread(one, "A, Door; B, Teaspoon; B, Ladle; A, Beam")
+  thread(one, "{butter_gate_answer}; A, Beam")
   one.click("Undo")
   one.click("Check my rigging")
   one.click("Pull B")
@@ -173,7 +174,7 @@ test "what another tab does away from this pegboard leaves its undo, verdict and
 
 test "a cord that another tab cuts ends this tab's undo, verdict and pull" {
   (one, other) = (open_pegboard(), open_pegboard())
-  thread(one, "A, Door; B, Teaspoon; B, Ladle")
+  thread(one, butter_gate_answer)
   one.click("Check my rigging")
   one.click("Pull B")
   wait(1s)
