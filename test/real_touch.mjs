@@ -1,6 +1,6 @@
 #!/usr/bin/env node
-// Tests the built page with what a page test's fingers can't do: zoom it for good, touch it with a
-// broad fingertip, and flick it so that it glides on.
+// Tests the built page with what a page test can't do: zoom it for good, touch it with a broad
+// fingertip, flick it so that it glides on, and drag with the mouse's middle button.
 import assert from "node:assert/strict"
 import { spawn } from "node:child_process"
 import { mkdtempSync, readFile, rmSync } from "node:fs"
@@ -126,12 +126,30 @@ async function catchingAGlideMovesNothing(distance) {
   assert.equal(await readings(), "↓4 0 ↑4 0 0", "a tap pulls once the page is still")
 }
 
+// Drags handle A down three notches, and returns the readings and the count of the notebook's lines.
+async function dragWith(button) {
+  const [from, to] = [await at(109, 518), await at(109, 551)]
+  for (const [type, [x, y]] of [["mousePressed", from], ["mouseMoved", to], ["mouseReleased", to]]) {
+    await send("Input.dispatchMouseEvent", { type, x, y, button, clickCount: 1 })
+  }
+  await drawn()
+  return [await readings(), await ask(`document.querySelectorAll(".notebook .pulled").length`)]
+}
+
+async function onlyTheLeftButtonDrags() {
+  await open(1400, 804)
+  await ask(`document.querySelector("[aria-label='2 notches']").click()`)
+  assert.deepEqual(await dragWith("middle"), [still, 0], "the middle button moves nothing")
+  assert.deepEqual(await dragWith("left"), ["↓3 0 ↑3 0 0", 1], "the same drag pulls with the left")
+}
+
 setTimeout(() => assert.fail("this took over two minutes"), 120_000).unref()
 try {
   await aPinchZooms()
   await aNearMissScrolls()
   await catchingAGlideMovesNothing(0)
   await catchingAGlideMovesNothing(-40)
+  await onlyTheLeftButtonDrags()
 } finally {
   server.close()
   server.closeAllConnections()

@@ -1,6 +1,8 @@
 import test_tabs { BrowserTab, css, open_tab }
-import ./helpers { butter_gate_answer, listed_cords, readings, thread }
-import ./saves { Save, read_save, write_save }
+import ./helpers { butter_gate_answer, castle_name, listed_cords, notebook, readings, thread }
+import ./rules/notation { rig }
+import ./rules/tackle { Pull }
+import ./saves { Save, SavedBoard, SavedCastle, open_with_save, read_save, write_save }
 
 with test_tabs
 
@@ -77,6 +79,36 @@ test "a saved cord on a part that the castle lacks is left out, and the rest can
   tab.click("Check my rigging")
   expect tab.is_visible("Open the box")
   expect listed_cords(tab) == ["A – Door", "B – Teaspoon", "B – Ladle"]
+}
+
+test "stray cords and pulls are left out of both kinds of castle, and all the rest is kept" {
+  var save = Save { last_mystery: 1 }
+  save.castles[0] = SavedCastle {
+    notebook: [Pull { handle: :c, notches: 2 }, Pull { handle: :b, notches: 2 }],
+    cheeses: 3,
+  }
+
+  save.mysteries[1] = SavedCastle {
+    notebook: [
+      Pull { handle: :a, clamps: [:wooden_spoon], notches: 1 },
+      Pull { handle: :a, notches: 1 },
+    ],
+    board: SavedBoard { cords: rig("wooden_spoon a, c door") },
+    cheeses: 2,
+  }
+
+  tab = open_with_save(save)
+  expect castle_name(tab) == "Mystery castle 1"
+  expect notebook(tab) == ["↓1 | ↑1 | 0 | 0 | ↑1 | ↓1"]
+  tab.click("2. Rebuild")
+  expect listed_cords(tab) == ["C – Door"]
+  tab.click("Mystery")
+  expect tab.is_visible("2 of 300 cheeses")
+  tab.click("Close")
+
+  tab.click("Castle 1: Butter Gate")
+  expect tab.count(css("nav button:first-child .lit")) == 3
+  expect notebook(tab) == ["0 | ↓2 | 0 | ↑2 | ↑2"]
 }
 
 test "nothing breaks under random clicks" {

@@ -129,6 +129,48 @@ test "a peek costs a cheese, which can be won by playing again" {
   expect tab.count(css(".lit")) == 3
 }
 
+test "a worse visit wins fewer cheeses, and the castle keeps its three" {
+  set_time_limit(120s)
+  tab = open_life_size()
+  rig_and_open(tab, butter_gate_answer)
+  haul(tab, "A", -6)
+  haul(tab, "B", 4)
+  expect cheeses_won(tab).size == 3
+  for control in ["Play this castle again", "Start afresh", "Hint", "Peek behind the box", "Peek"] {
+    tab.click(control)
+  }
+
+  rig_and_open(tab, butter_gate_answer)
+  haul(tab, "A", -6)
+  haul(tab, "B", 4)
+  expect cheeses_won(tab) == ["Milk delivered", "Not a drop spilled"]
+  expect tab.count(css("nav button:first-child .lit")) == 3
+  tab.reload()
+  expect tab.count(css("nav button:first-child .lit")) == 3
+}
+
+test "the door can be lowered first, and then goes no further" {
+  tab = open_life_size()
+  rig_and_open(tab, butter_gate_answer)
+  haul(tab, "A", -6)
+  expect readings(tab) == "↑6 0 ↓6 0 0"
+  expect tab.texts(css(".met")) == ["Lower the door to ↓6 (done)"]
+  haul(tab, "A", -1)
+  expect readings(tab) == "↑6 0 ↓6 0 0"
+  expect status(tab) == "A didn't move. Any further would run cord A off its ruler."
+}
+
+test "putting everything back leaves the clamps on, and costs no cheese" {
+  tab = open_tipsy_turret()
+  tab.click("Clamp cord B")
+  haul(tab, "A", -3)
+  expect readings(tab) == "↑3 0 ↓3 ↓3/2 ↓3/2"
+  tab.click("Put everything back")
+  expect readings(tab) == "0 0 0 0 0" and tab.attribute("Clamp cord B", "aria-pressed") == "true"
+  haul(tab, "A", -6)
+  expect cheeses_won(tab).size == 3 and tab.count(css(".lit")) == 3
+}
+
 test "a delivery ends if another tab starts its castle afresh" {
   tab = open_tipsy_turret()
   haul(tab, "A", -1)

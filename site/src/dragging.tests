@@ -36,6 +36,16 @@ test "a tap on a handle makes the chosen pull" {
   expect readings(tab) == "0 ↓2 0 ↑2 ↑2"
 }
 
+test "a press that slips three pixels is still a tap" {
+  tab = open_life_size()
+  tab.click("2 notches")
+  point(tab, handle_a)
+  tab.pointer_down()
+  point(tab, below(handle_a, 3.0))
+  tab.pointer_up()
+  expect readings(tab) == "↓2 0 ↑2 0 0" and notebook(tab) == ["↓2 | 0 | ↑2 | 0 | 0"]
+}
+
 test "a jammed handle stays where it is, however far it's dragged" {
   tab = open_life_size()
   tab.click("Clamp the door")
@@ -246,6 +256,18 @@ test "a mouse can't drag a handle while two fingers are on the screen" {
   point(tab, below(handle_a, 3.0 * notch))
   tab.pointer_up()
   expect readings(tab) == "0 0 0 0 0" and notebook(tab).is_empty()
+}
+
+test "a key still pulls while two fingers rest on the screen" {
+  tab = open_with_touch(1400, 804)
+  tab.focus("Pull A")
+  for finger in 1..=2 {
+    put_finger(tab, (300.0 * F64(finger), 200.0), finger: finger)
+  }
+
+  tab.press("enter")
+  for finger in 1..=2 { tab.finger_up(finger: finger) }
+  expect readings(tab) == "↓4 0 ↑4 0 0" and notebook(tab) == ["↓4 | 0 | ↑4 | 0 | 0"]
 }
 
 test "zooming the browser while a handle is held doesn't pull it" {

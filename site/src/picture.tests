@@ -28,6 +28,12 @@ pub fn above(place: Place, distance: F64) -> Place { below(place, -distance) }
 
 pub fn point(tab: BrowserTab, place: Place) { tab.point_at(css(".stage"), place.0, place.1) }
 
+pub fn click_at(tab: BrowserTab, place: Place) {
+  point(tab, place)
+  tab.pointer_down()
+  tab.pointer_up()
+}
+
 // A finger goes by way of the page, since a step that names the picture would first scroll to it.
 pub fn put_finger(tab: BrowserTab, place: Place, finger: Int = 1) {
   (left, top) = on_page(tab, place)

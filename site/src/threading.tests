@@ -4,7 +4,8 @@ import ./helpers {
   thread,
 }
 import ./picture {
-  beam, cord_from_a, eyelet_a, eyelet_b, first_wheel, mid_air, point, put_finger, slide_finger,
+  beam, click_at, cord_from_a, eyelet_a, eyelet_b, first_wheel, mid_air, point, put_finger,
+  slide_finger,
 }
 import ./rules/rigging { Cord }
 import ./saves { read_save, write_save }
@@ -121,13 +122,43 @@ test "cuts can be undone and redone, but not into another castle" {
   expect listed_cords(tab) == ["A – Door", "B – Teaspoon"]
 }
 
+test "the keys for undo and redo work only on the pegboard" {
+  tab = open_pegboard()
+  thread(tab, "A, Door; B, Ladle")
+  tab.press("ctrl+z")
+  expect listed_cords(tab) == ["A – Door"]
+  for keys in ["ctrl+z", "ctrl+shift+z"] {
+    tab.click("1. Measure")
+    tab.press(keys)
+    tab.click("2. Rebuild")
+    expect listed_cords(tab) == ["A – Door"]
+  }
+
+  tab.press("ctrl+shift+z")
+  expect listed_cords(tab) == ["A – Door", "B – Ladle"]
+}
+
 test "a click on a cord cuts it" {
   tab = open_pegboard()
   thread(tab, "A, Door; B, Ladle")
-  point(tab, cord_from_a)
-  tab.pointer_down()
-  tab.pointer_up()
+  click_at(tab, cord_from_a)
   expect listed_cords(tab) == ["B – Ladle"]
+}
+
+test "a cord isn't cut by a finger's tap, or by a click while another is in hand" {
+  tab = open_pegboard_with_touch()
+  thread(tab, "A, Door")
+  put_finger(tab, cord_from_a)
+  tab.finger_up()
+  expect listed_cords(tab) == ["A – Door"]
+
+  thread(tab, "B")
+  click_at(tab, cord_from_a)
+  expect listed_cords(tab) == ["A – Door"] and tab.count(css(".loose")) == 1
+  expect tab.has_text(css(".advice"), "Tied to B.")
+  tab.press("escape")
+  click_at(tab, cord_from_a)
+  expect listed_cords(tab).is_empty()
 }
 
 test "two tabs build on one pegboard without erasing each other's cords" {
