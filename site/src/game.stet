@@ -1,9 +1,10 @@
 // Which castle is being played, and the progress that's saved.
 import storage
+import ./rules/campaign { Campaign }
 import ./rules/castle_id { CastleId }
 import ./rules/delivery { Delivery }
 import ./rules/pegboard { Pegboard }
-import ./rules/progress { Campaign, Verdict }
+import ./rules/progress { Verdict }
 import ./rules/tackle { Pull }
 
 pub table Step | label: Str {

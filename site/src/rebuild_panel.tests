@@ -1,6 +1,6 @@
 import test_tabs { BrowserTab, css, open_tab, wait }
 import ./helpers { butter_gate_answer, cheeses_won, haul, notebook, thread }
-import ./rules/progress { Campaign }
+import ./rules/campaign { Campaign }
 import ./saves { SavedCastle, read_save, saved_text, write_save }
 
 with test_tabs

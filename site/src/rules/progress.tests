@@ -1,6 +1,16 @@
-import ./helpers { Sketch, Tug }
+import ./castles { castle_count }
+import ./mysteries
 import ./notation { rig }
 import ./rigging { Cord, Knot, Pulley }
+
+// Other files can't write a Progress's fields, so their tests make one here.
+pub fn progress_with(
+  notebook: [Pull] = [],
+  cords: [Cord] = [],
+  cheeses: CheeseCount = 0,
+) -> Progress {
+  Progress { notebook, board: Pegboard.of(cords) else panic("that doesn't fit"), cheeses }
+}
 
 fn build(edit progress: Progress, cords: Str) {
   progress.board = Pegboard.of(rig(cords)) else panic("that doesn't fit")
@@ -39,35 +49,6 @@ test "tinkering after a rigging is accepted costs nothing" {
   progress.peek()
   progress.record(finished_delivery())
   expect progress.cheeses == 3
-}
-
-test "a campaign is complete when every castle has given up some cheese" {
-  var campaign = Campaign {}
-  for index in 0..castle_count { campaign.castles[index] = Progress() }
-  for index in 0..castle_count {
-    expect not campaign.is_complete()
-    campaign.castles[index] = Progress { cheeses: if index == 4 { 1 } else { 3 } }
-  }
-
-  expect campaign.is_complete() and campaign.cheese_count() == 28
-}
-
-test "the ten and the mysteries are counted apart" {
-  var campaign = Campaign {}
-  for number in mysteries.numbers { campaign.in_castle(:mystery(number)).cheeses = 3 }
-  for index in 0..9 { campaign.in_castle(:named(index)).cheeses = 2 }
-  expect campaign.mystery_cheese_count() == 300 and campaign.cheese_count() == 18
-  expect not campaign.is_complete()
-}
-
-test "whatever a save leaves out is read as a fresh game's" {
-  expect Campaign.read("\{}") == Campaign {}
-  sparse =
-    `{"mysteries":[[7,{"board":{"cords":[{"from":"nail","to":{"part":"a"}}]}}],[9,{"cheeses":1}]]}`
-  var campaign = Campaign {}
-  build(edit campaign.in_castle(:mystery(7)), "nail a")
-  campaign.in_castle(:mystery(9)).cheeses = 1
-  expect Campaign.read(sparse) == campaign
 }
 
 type Move = check_answer | check_guess | measure | peek | spill | finish | start_afresh
@@ -149,7 +130,7 @@ test "the pull that the mice add shows up in red, for every near miss of every m
 
 fn expect_near_misses_shown(castle: Castle) {
   for cords in near_misses(castle) {
-    var progress = Progress { board: Pegboard.of(cords) else panic("that doesn't fit") }
+    var progress = progress_with(cords: cords)
     if progress.submit(castle) == :accepted {
       expect matching.telling_pull(castle.parts(), castle.cords, cords) is none
     } else {
@@ -157,31 +138,4 @@ fn expect_near_misses_shown(castle: Castle) {
       expect progress.submit(castle) == :contradicts_notebook
     }
   }
-}
-
-test "whatever pegboard and notebook were saved, a wrong rigging is shown to be wrong" (
-  id: CastleId,
-  sketch: Sketch,
-  tugs: [Tug; 2],
-  adds_to_answer: Bool,
-) {
-  castle = id.castle()
-  cords = if adds_to_answer {
-    // If the answer uses every cord, the extra one takes the place of its last.
-    castle.cords[..min(castle.cords.size, pegboard.max_cords - 1)]
-      + [Cord { ..sketch.cords()[0], wheels: [] }]
-  } else {
-    sketch.cords()
-  }
-
-  var campaign = Campaign {}
-  campaign.in_castle(id) = Progress {
-    notebook: tugs.map(tug => tug.pull()),
-    board: Pegboard.of(cords) else panic("that doesn't fit"),
-  }
-
-  loaded = Campaign.read(json.encode(campaign)) else panic("what was saved can be read")
-  var progress = loaded.progress(id)
-  verdict = progress.submit(castle)
-  expect (verdict == :accepted) == (progress.disagreements(castle) == 0)
 }
