@@ -82,9 +82,9 @@ view Victory() {
       </li>
     }
   </ul>
-  if game.open_id is :named(_) and game.campaign.is_complete() {
+  if game.open_id is :named(_) and game.campaign.has_finished_the_ten() {
     <p>
-      "That's all ten castles, with {game.campaign.cheese_count()} of {3 * castle_count} cheeses."
+      "That's all ten castles, with {game.campaign.cheeses_in_the_ten()} of {3 * castle_count} cheeses."
     </p>
   }
 }

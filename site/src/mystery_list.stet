@@ -37,7 +37,7 @@ pub view MysteryList(on.pick: MysteryNumber, on.close) {
       </button>
     </header>
     <div class="row">
-      <p>"{game.campaign.mystery_cheese_count()} of {3 * mystery_count} cheeses"</p>
+      <p>"{game.campaign.cheeses_in_the_mysteries()} of {3 * mystery_count} cheeses"</p>
       <button class="primary end" autofocus on.click={on.pick(surprise())}>
         <Icon name={icons.dices}/>"Surprise me"
       </button>

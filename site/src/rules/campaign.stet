@@ -21,38 +21,48 @@ pub Campaign is Json
 pub fn Campaign.read(text: Str) -> Campaign? {
   claim (result is none) == (json.try_decode<Campaign>(text) is none)
   claim if result is some(campaign) {
-    every index, progress in campaign.castles { progress.uses_only(castles.all[index].parts()) }
-  }
-
-  claim if result is some(campaign) {
-    every number, progress in campaign.mysteries {
-      progress.uses_only(mysteries.castle(number).parts())
-    }
+    every id: CastleId { campaign.progress(id).uses_only(id.castle().parts()) }
   }
 
   // Nothing else is lost.
   claim if result is some(campaign) and json.try_decode<Campaign>(text) is some(saved) {
-    campaign.last_played == saved.last_played and every index, progress in saved.castles {
-      campaign.castles.get(index) == progress.limited_to(castles.all[index].parts())
+    campaign.last_played == saved.last_played
+      and campaign.last_mystery == saved.last_mystery
+      and every id: CastleId { is_read_from(saved, id, campaign) }
+  }
+
+  saved = try json.try_decode<Campaign>(text)
+  var campaign = Campaign { ..saved, castles: Map(), mysteries: Map() }
+  ids = saved.played()
+  for done, id in ids {
+    invariant campaign.last_played == saved.last_played
+      and campaign.last_mystery == saved.last_mystery
+    invariant every other: CastleId {
+      if ids[..done].has(other) {
+        is_read_from(saved, other, campaign)
+      } else {
+        campaign.find(other) is none
+      }
     }
-  }
 
-  claim if result is some(campaign) and json.try_decode<Campaign>(text) is some(saved) {
-    campaign.last_mystery == saved.last_mystery and every number, progress in saved.mysteries {
-      campaign.mysteries.get(number) == progress.limited_to(mysteries.castle(number).parts())
-    }
-  }
-
-  var campaign = try json.try_decode<Campaign>(text)
-  for index, edit progress in campaign.castles {
-    progress = progress.limited_to(castles.all[index].parts())
-  }
-
-  for number, edit progress in campaign.mysteries {
-    progress = progress.limited_to(mysteries.castle(number).parts())
+    campaign.in_castle(id) = saved.progress(id).limited_to(id.castle().parts())
   }
 
   campaign
+}
+
+// Whether the castle has just what was saved for it, less what it couldn't have.
+spec fn is_read_from(saved: Campaign, id: CastleId, campaign: Campaign) -> Bool {
+  progress = saved.find(id) else return campaign.find(id) is none
+  campaign.find(id) == progress.limited_to(id.castle().parts())
+}
+
+// Lists the castles that have any progress saved.
+fn Campaign.played(self) -> List<CastleId> {
+  claim every id: CastleId { result.has(id) == (@find(id) is not none) }
+
+  @castles.keys().map(index => CastleId.named(index))
+    + @mysteries.keys().map(number => CastleId.mystery(number))
 }
 
 pub fn Campaign.last_opened(self) -> CastleId {
@@ -72,10 +82,12 @@ pub fn Campaign.open(edit self, id: CastleId) {
   }
 }
 
-pub fn Campaign.progress(self, id: CastleId) -> Progress {
+pub fn Campaign.progress(self, id: CastleId) -> Progress { @find(id) else Progress() }
+
+fn Campaign.find(self, id: CastleId) -> read Progress? {
   match id {
-    :named(index) => @castles.get(index) else Progress()
-    :mystery(number) => @mysteries.get(number) else Progress()
+    :named(index) => @castles.get(index)
+    :mystery(number) => @mysteries.get(number)
   }
 }
 
@@ -93,10 +105,6 @@ fn Campaign.in_castle(edit self, id: CastleId) -> edit Progress {
     :named(index) => @castles.get_or_insert(index, Progress())
     :mystery(number) => @mysteries.get_or_insert(number, Progress())
   }
-}
-
-pub fn Campaign.mystery_cheese_count(self) -> Int {
-  @mysteries.values().sum(progress => progress.cheeses)
 }
 
 // Lists the mysteries that "Surprise me" may open, while `open` is open.
@@ -121,9 +129,14 @@ pub fn Campaign.surprises(self, open: CastleId) -> List<MysteryNumber> {
   if unwon.is_empty() { others } else { unwon }
 }
 
-// This and `is_complete` are about the ten alone.
-pub fn Campaign.cheese_count(self) -> Int { @castles.values().sum(progress => progress.cheeses) }
+pub fn Campaign.cheeses_in_the_mysteries(self) -> Int {
+  @mysteries.values().sum(progress => progress.cheeses)
+}
 
-pub fn Campaign.is_complete(self) -> Bool {
+pub fn Campaign.cheeses_in_the_ten(self) -> Int {
+  @castles.values().sum(progress => progress.cheeses)
+}
+
+pub fn Campaign.has_finished_the_ten(self) -> Bool {
   @castles.count((_, progress) => progress.cheeses > 0) == castle_count
 }

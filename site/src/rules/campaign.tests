@@ -4,15 +4,15 @@ import ./pegboard
 import ./progress { progress_with }
 import ./rigging { Cord }
 
-test "a campaign is complete when every castle has given up some cheese" {
+test "the ten are finished when each of them has given up some cheese" {
   var campaign = Campaign {}
   for index in 0..castle_count { campaign.castles[index] = Progress() }
   for index in 0..castle_count {
-    expect not campaign.is_complete()
+    expect not campaign.has_finished_the_ten()
     campaign.castles[index] = progress_with(cheeses: if index == 4 { 1 } else { 3 })
   }
 
-  expect campaign.is_complete() and campaign.cheese_count() == 28
+  expect campaign.has_finished_the_ten() and campaign.cheeses_in_the_ten() == 28
 }
 
 test "the ten and the mysteries are counted apart" {
@@ -25,8 +25,8 @@ test "the ten and the mysteries are counted apart" {
     campaign.in_castle(:named(index)) = progress_with(cheeses: 2)
   }
 
-  expect campaign.mystery_cheese_count() == 300 and campaign.cheese_count() == 18
-  expect not campaign.is_complete()
+  expect campaign.cheeses_in_the_mysteries() == 300 and campaign.cheeses_in_the_ten() == 18
+  expect not campaign.has_finished_the_ten()
 }
 
 test "whatever a save leaves out is read as a fresh game's" {
