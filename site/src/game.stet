@@ -4,7 +4,7 @@ import ./rules/campaign { Campaign }
 import ./rules/castle_id { CastleId }
 import ./rules/delivery { Delivery }
 import ./rules/pegboard { Pegboard }
-import ./rules/progress { Verdict }
+import ./rules/progress { Progress, Verdict }
 import ./rules/tackle { Pull }
 
 pub table Step | label: Str {
@@ -37,37 +37,26 @@ pub fn open_castle(id: CastleId) {
   @saved.change(it => it.open(id))
 }
 
-pub fn note(pull: Pull) {
+// Changes the open castle's progress in the newest save. The change runs again if another tab saves
+// meanwhile, so it can't read a var, and whatever it needs from one goes in a local first.
+fn play<R: Owned>(act: pure fn(edit Progress) -> R) -> R {
   id = @open_id
-  @saved.change(it => it.play(id, here => here.note(pull)))
+  @saved.change(it => it.play(id, act))
 }
+
+pub fn note(pull: Pull) { play(here => here.note(pull)) }
+pub fn peek() { play(here => here.peek()) }
+pub fn record(delivery: Delivery) { play(here => here.record(delivery)) }
+pub fn start_afresh() { play(here => here.start_afresh()) }
 
 // Returns false if another tab has changed the pegboard unseen. Its cords are then shown instead.
 pub fn set_board(board: Pegboard) -> Bool {
-  (id, seen) = (@open_id, copy @progress.board)
-  @saved.change(it => it.play(id, here => here.rebuild(seen, board)))
+  seen = copy @progress.board
+  play(here => here.rebuild(seen, board))
 }
 
-// Returns none in the same case, since a wrong check can cost a cheese.
+// Returns none in the same case.
 pub fn submit() -> Verdict? {
-  (id, seen) = (@open_id, copy @progress.board)
-  @saved.change(it => {
-    if it.progress(id).board != seen { return none }
-    some(it.play(id, here => here.submit(id.castle())))
-  })
-}
-
-pub fn peek() {
-  id = @open_id
-  @saved.change(it => it.play(id, here => here.peek()))
-}
-
-pub fn record(delivery: Delivery) {
-  id = @open_id
-  @saved.change(it => it.play(id, here => here.record(delivery)))
-}
-
-pub fn start_afresh() {
-  id = @open_id
-  @saved.change(it => it.play(id, here => here.start_afresh()))
+  (seen, open) = (copy @progress.board, copy @castle)
+  play(here => here.submit(seen, open))
 }

@@ -1,7 +1,7 @@
 import ./helpers { Sketch, Tug }
 import ./notation { rig }
 import ./pegboard
-import ./progress { progress_with }
+import ./progress { check, progress_with }
 import ./rigging { Cord }
 
 test "the ten are finished when each of them has given up some cheese" {
@@ -58,6 +58,6 @@ test "whatever pegboard and notebook were saved, a wrong rigging is shown to be 
   campaign.in_castle(id) = progress_with(notebook: tugs.map(tug => tug.pull()), cords: cords)
   loaded = Campaign.read(json.encode(campaign)) else panic("what was saved can be read")
   var progress = loaded.progress(id)
-  verdict = progress.submit(castle)
+  verdict = check(edit progress, castle)
   expect (verdict == :accepted) == (progress.disagreements(castle) == 0)
 }

@@ -94,44 +94,59 @@ pub fn Progress.disagreements(self, castle: Castle) -> Int {
   @notebook.count(pull => not matching.agree_on(pull, castle.cords, @board.cords))
 }
 
+// Whether another tab has changed the pegboard since the player saw it. A change could then erase
+// that tab's cords, and a check could cost a cheese, so both are refused.
+fn Progress.has_changed_since(self, seen: Pegboard) -> Bool { @board != seen }
+
 // Replaces the pegboard, unless it's no longer the one that the player saw.
 pub fn Progress.rebuild(edit self, seen: Pegboard, next: Pegboard) -> Bool {
   claim result == (old @board == seen)
   claim identical(self, Progress { ..old self, board: if result { next } else { old @board } })
 
-  if @board != seen { return false }
+  if @has_changed_since(seen) { return false }
   @board = next
   true
 }
 
 pub type Verdict = accepted | contradicts_notebook | shown_wrong(pull: Pull, costs_cheese: Bool)
 
-// Judges the pegboard. If it's wrong and the notebook doesn't show that yet, the mice add a pull
-// that does.
-pub fn Progress.submit(edit self, castle: Castle) -> Verdict {
-  claim (result == :accepted) == have_same_relationships(castle.cords, old @board.cords)
+// Judges the pegboard, unless it's no longer the one that the player saw. If it's wrong and the
+// notebook doesn't show that yet, the mice add a pull that does.
+pub fn Progress.submit(edit self, seen: Pegboard, castle: Castle) -> Verdict? {
+  claim (result is none) == (old @board != seen)
+  claim if result is none { identical(self, old self) }
+  claim if result is some(verdict) {
+    (verdict == :accepted) == have_same_relationships(castle.cords, old @board.cords)
+  }
+
   claim @is_accepted == (old @is_accepted or result == :accepted)
   claim identical(@board, old @board)
   claim @has_peeked == old @has_peeked and @has_spilled == old @has_spilled
 
   // The mice only add a pull when the notebook didn't show the mistake, and only that counts as
   // help.
-  claim (result == :contradicts_notebook) == (old @disagreements(castle) > 0)
-  claim if result is :shown_wrong(pull, _) {
+  claim if result is some(verdict) {
+    (verdict == :contradicts_notebook) == (old @disagreements(castle) > 0)
+  }
+
+  claim if result is some(:shown_wrong(pull, _)) {
     @notebook.first() == pull
   } else {
     @notebook == old @notebook
   }
 
   claim @was_corrected
-    == (old @was_corrected or (result is :shown_wrong(_, _) and not old @is_accepted))
+    == (old @was_corrected or (result is some(:shown_wrong(_, _)) and not old @is_accepted))
 
   // The verdict names a cost just when this check lost the cheese. A pull from the mice does that
   // just when the cheese was said to be at stake.
-  claim (result is :shown_wrong(_, true))
+  claim (result is some(:shown_wrong(_, true)))
     == (old @has_earned(:unaided) and not @has_earned(:unaided))
-  claim if result is :shown_wrong(_, costs_cheese) { costs_cheese == old @is_cheese_at_stake() }
+  claim if result is some(:shown_wrong(_, costs_cheese)) {
+    costs_cheese == old @is_cheese_at_stake()
+  }
 
+  if @has_changed_since(seen) { return none }
   if matching.is_match(castle.cords, @board.cords) {
     @is_accepted = true
     return :accepted

@@ -16,6 +16,12 @@ fn build(edit progress: Progress, cords: Str) {
   progress.board = Pegboard.of(rig(cords)) else panic("that doesn't fit")
 }
 
+// Submits the pegboard as a player who's up to date would.
+pub fn check(edit progress: Progress, castle: Castle) -> Verdict {
+  seen = copy progress.board
+  progress.submit(seen, castle) else panic("that's the pegboard that was seen")
+}
+
 fn finished_delivery() -> Delivery {
   var delivery = Delivery(castles.all[0].cords, castles.all[0].shelf)
   _ = delivery.pull(Pull { handle: :a, notches: -6 })
@@ -28,9 +34,9 @@ fn cheeses_after_a_wrong_check(notebook: [Pull]) -> Int {
   var progress = Progress()
   for pull in notebook { progress.note(pull) }
   build(edit progress, "a door")
-  _ = progress.submit(castles.all[0])
+  _ = check(edit progress, castles.all[0])
   build(edit progress, "a door, b teaspoon, b ladle")
-  _ = progress.submit(castles.all[0])
+  _ = check(edit progress, castles.all[0])
   progress.record(finished_delivery())
   progress.cheeses
 }
@@ -43,9 +49,9 @@ test "a wrong check costs a cheese only if the mice had to find the pull that sh
 test "tinkering after a rigging is accepted costs nothing" {
   var progress = Progress()
   build(edit progress, "a door, b teaspoon, b ladle")
-  expect progress.submit(castles.all[0]) == :accepted
+  expect check(edit progress, castles.all[0]) == :accepted
   build(edit progress, "a ladle")
-  expect progress.submit(castles.all[0]) is :shown_wrong(_, false)
+  expect check(edit progress, castles.all[0]) is :shown_wrong(_, false)
   progress.peek()
   progress.record(finished_delivery())
   expect progress.cheeses == 3
@@ -77,11 +83,11 @@ test "any four moves, and then a delivery, win the cheese that the rules say" {
       match move {
         :check_answer => {
           build(edit progress, "a door, b teaspoon, b ladle")
-          expect progress.submit(castles.all[0]) == :accepted
+          expect check(edit progress, castles.all[0]) == :accepted
         }
         :check_guess => {
           build(edit progress, "a door")
-          expect progress.submit(castles.all[0]) != :accepted
+          expect check(edit progress, castles.all[0]) != :accepted
         }
         :measure => progress.note(Pull { handle: :b, notches: 2 })
         :peek => progress.peek()
@@ -131,11 +137,11 @@ test "the pull that the mice add shows up in red, for every near miss of every m
 fn expect_near_misses_shown(castle: Castle) {
   for cords in near_misses(castle) {
     var progress = progress_with(cords: cords)
-    if progress.submit(castle) == :accepted {
+    if check(edit progress, castle) == :accepted {
       expect matching.telling_pull(castle.parts(), castle.cords, cords) is none
     } else {
       expect progress.disagreements(castle) == 1
-      expect progress.submit(castle) == :contradicts_notebook
+      expect check(edit progress, castle) == :contradicts_notebook
     }
   }
 }
