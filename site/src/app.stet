@@ -10,17 +10,17 @@ import ./panel { Panel }
 import ./stage { Stage }
 import ./threading
 
-type Shortcut = let_go | undo | redo
+type Shortcut = drop_what_is_held | undo | redo
 
 const commands = [
-  Command { id: Shortcut.let_go, label: "Let go of a cord", keys: "escape" },
+  Command { id: Shortcut.drop_what_is_held, label: "Let go of a cord", keys: "escape" },
   Command { id: Shortcut.undo, label: "Undo on the pegboard", keys: "mod+z" },
   Command { id: Shortcut.redo, label: "Redo on the pegboard", keys: "mod+shift+z" },
 ]
 
 fn run(shortcut: Shortcut) {
   match shortcut {
-    :let_go => {
+    :drop_what_is_held => {
       threading.put_down()
       dragging.cancel()
     }

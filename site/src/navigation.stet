@@ -24,7 +24,7 @@ pub fn go_to_step(step: Step) {
   game.open_step(step)
   threading.put_down()
   dragging.cancel()
-  pulling.let_go()
+  pulling.forget_last_pull()
   animation.rewind()
 }
 

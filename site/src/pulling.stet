@@ -93,11 +93,11 @@ pub fn repeat(pull: Pull) {
 
 fn new_delivery() -> Delivery { Delivery(game.castle.cords, game.castle.shelf) }
 
-pub fn let_go() { @latest = none }
+pub fn forget_last_pull() { @latest = none }
 
 pub fn restart_delivery() {
   @delivery = new_delivery()
-  let_go()
+  forget_last_pull()
 }
 
 pub fn reset() {

@@ -54,7 +54,7 @@ pub fn follow(scene: Layout, event: PointerEvent) {
 // A drag takes in the spot where it began, and catches each wheel that it goes right over.
 fn drag_from(start: Spot, scene: Layout, at: Point) {
   @dragged_from = start
-  if not is_held(start) { threading.touch(start) }
+  if not is_held(start) { threading.take_cord_to(start) }
   if not is_held(start) {
     threading.set_stroke(none)
     return
@@ -63,7 +63,7 @@ fn drag_from(start: Spot, scene: Layout, at: Point) {
   pulley =
     Pulley.all.first_where(it => scene.wheel(it).distance_to(at) <= layout.wheel_radius) else return
   if not is_held(:wheel(pulley)) and not is_held(:knot(:hook(pulley))) {
-    threading.touch(:wheel(pulley))
+    threading.take_cord_to(:wheel(pulley))
   }
 }
 
@@ -84,7 +84,7 @@ pub fn release(event: PointerEvent) {
       and @hovered is some(end)
       and threading.in_hand is some(loose)
       and not loose.is_undone_by(end) {
-    threading.touch(end)
+    threading.take_cord_to(end)
   }
 
   threading.set_stroke(none)
@@ -105,7 +105,7 @@ fn press(spot: Spot, event: PointerEvent) {
 
 // The browser also reports a click for a drag that comes back to where it began.
 fn click(spot: Spot) {
-  if @dragged_from != spot { threading.touch(spot) }
+  if @dragged_from != spot { threading.take_cord_to(spot) }
   @dragged_from = none
 }
 
@@ -138,8 +138,8 @@ view Target(scene: Layout, spot: Spot) {
     aria-label={wording.spot(spot)}
     on.pointerdown={press(spot, event)}
     on.click={click(spot)}
-    on.keydown.enter={threading.touch(spot)}
-    on.keydown.space.prevent={threading.touch(spot)}
+    on.keydown.enter={threading.take_cord_to(spot)}
+    on.keydown.space.prevent={threading.take_cord_to(spot)}
   >
     <rect
       class="reach"

@@ -33,9 +33,10 @@ task follow_other_tabs {
   if game.step == :rebuild { settle() }
 }
 
-pub fn touch(spot: Spot) {
+// Starts a cord at this spot, or takes the one in hand there.
+pub fn take_cord_to(spot: Spot) {
   settle()
-  match game.progress.board.step(@in_hand, spot) {
+  match game.progress.board.thread(@in_hand, spot) {
     :holding(loose) => @in_hand = loose
     :dropped => put_down()
     :tied(board) => change(board)
@@ -62,12 +63,12 @@ pub fn clear() { change(Pegboard()) }
 
 pub fn undo() {
   var board = copy game.progress.board
-  if @history.undo(edit board) { show(board) }
+  if @history.undo(edit board) { save(board) }
 }
 
 pub fn redo() {
   var board = copy game.progress.board
-  if @history.redo(edit board) { show(board) }
+  if @history.redo(edit board) { save(board) }
 }
 
 pub fn reset() {
@@ -77,10 +78,10 @@ pub fn reset() {
 
 fn change(board: Pegboard) {
   @history.record(game.progress.board)
-  show(board)
+  save(board)
 }
 
-fn show(board: Pegboard) {
+fn save(board: Pegboard) {
   if not game.set_board(board) { return }
   @known_board = board
   put_down()
@@ -91,6 +92,6 @@ fn show(board: Pegboard) {
 fn settle() {
   @verdict = none
   @refusal = none
-  pulling.let_go()
+  pulling.forget_last_pull()
   animation.rewind()
 }

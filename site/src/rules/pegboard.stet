@@ -53,9 +53,9 @@ pub fn Pegboard.without(self, cord_index: Int) -> Pegboard {
 pub type Refusal = out_of_cord | starts_at_wheel | wheel_is_taken
 
 // What comes of taking the cord in hand, if there is one, to a spot.
-pub type Step = holding(LooseCord) | tied(Pegboard) | dropped | refused(Refusal)
+pub type Threaded = holding(LooseCord) | tied(Pegboard) | dropped | refused(Refusal)
 
-pub fn Pegboard.step(self, in_hand: LooseCord?, spot: Spot) -> Step {
+pub fn Pegboard.thread(self, in_hand: LooseCord?, spot: Spot) -> Threaded {
   // Tying off adds just the cord that was in hand, and disturbs no other.
   claim if result is :tied(board) {
     in_hand is some(held)
@@ -71,14 +71,14 @@ pub fn Pegboard.step(self, in_hand: LooseCord?, spot: Spot) -> Step {
   }
 }
 
-fn Pegboard.start_at(self, spot: Spot) -> Step {
+fn Pegboard.start_at(self, spot: Spot) -> Threaded {
   if @cords.size >= max_cords { return :refused(:out_of_cord) }
   :knot(from) = spot else return :refused(:starts_at_wheel)
   :holding(LooseCord { from })
 }
 
 // Going back to a wheel takes the cord out from under it.
-fn Pegboard.pass_under(self, loose: LooseCord, pulley: Pulley) -> Step {
+fn Pegboard.pass_under(self, loose: LooseCord, pulley: Pulley) -> Threaded {
   if @cords.any(cord => cord.wheels.has(pulley)) { return :refused(:wheel_is_taken) }
   wheels = if loose.wheels.has(pulley) {
     loose.wheels.filter(wheel => wheel != pulley)
@@ -90,7 +90,7 @@ fn Pegboard.pass_under(self, loose: LooseCord, pulley: Pulley) -> Step {
 }
 
 // The board may have changed in another tab since this cord was begun.
-fn Pegboard.tie_off(self, cord: Cord) -> Step {
+fn Pegboard.tie_off(self, cord: Cord) -> Threaded {
   if @cords.size >= max_cords { return :refused(:out_of_cord) }
   :tied(Pegboard.of(@cords + [cord]) else return :refused(:wheel_is_taken))
 }
