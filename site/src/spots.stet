@@ -3,7 +3,7 @@ import ./game
 import ./rules/pegboard { LooseCord, Spot }
 import ./rules/rigging { Pulley }
 import ./rules/wording
-import ./scene/layout { Layout, Point, beam_y }
+import ./scene/layout { Layout, Point, Scale, beam_y }
 import ./threading { Stroke }
 
 // This is none unless the pointer is over the picture.
@@ -36,11 +36,9 @@ fn is_stray(event: PointerEvent) -> Bool {
   threading.stroke is some(stroke) and stroke.pointer_id != event.id
 }
 
-// The event has to be the whole picture's, since its width gives the scale.
-pub fn follow(scene: Layout, event: PointerEvent) {
+pub fn follow(scene: Layout, event: PointerEvent, scale: Scale) {
   if is_stray(event) { return }
-  scale = layout.width / event.width
-  at = Point { x: event.x * scale, y: event.y * scale }
+  at = Point { x: scale.to_units(event.x), y: scale.to_units(event.y) }
   @pointer = at
   @hovered = @all.first_where(spot => {
     (center, width, height) = area(scene, spot)

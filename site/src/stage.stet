@@ -10,7 +10,7 @@ import ./scene/cereal_box { CerealBox }
 import ./scene/fridge { Fridge }
 import ./scene/hanging { Clamp, Handle, Invitation, JamSign, Ruler, Spoon, Tail }
 import ./scene/kitchen { Kitchen, Workshop }
-import ./scene/layout { Layout, floor_y }
+import ./scene/layout { Layout, Scale, floor_y }
 import ./scene/ropes { Ropes }
 import ./spots { Spots }
 import ./threading
@@ -31,8 +31,9 @@ pub view Stage() {
     aria-label={if @is_pegboard { "Your pegboard" } else { "The castle" }}
     on.mount={dragging.watch_fingers()}
     on.pointermove={
-      dragging.follow(event)
-      if @is_pegboard { spots.follow(@scene, event) }
+      scale = Scale { pixels_across: event.width }
+      dragging.follow(event, scale)
+      if @is_pegboard { spots.follow(@scene, event, scale) }
     }
     on.pointerup={
       dragging.release(event)

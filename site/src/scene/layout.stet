@@ -24,6 +24,11 @@ pub data Point { x: F64, y: F64 }
 
 pub fn Point.distance_to(self, other: Point) -> F64 { (@x - other.x).hypot(@y - other.y) }
 
+// How large the picture is on the screen.
+pub data Scale { pixels_across: F64 }
+
+pub fn Scale.to_units(self, pixels: F64) -> F64 { pixels * width / @pixels_across }
+
 // How far each thing is drawn below its resting place, in notches. It's indexed as a movement is.
 pub type Pose = List<F64> where it.size == linear.width
 
