@@ -4,14 +4,11 @@ import ./rules/pegboard { LooseCord, Spot }
 import ./rules/rigging { Pulley }
 import ./rules/wording
 import ./scene/layout { Layout, Point, Scale, beam_y }
-import ./threading { Stroke }
+import ./strokes
+import ./threading
 
 // This is none unless the pointer is over the picture.
 var pointer: Point? = none
-var hovered: Spot? = none
-
-// The spot that the latest press has been dragged off, if it has. That press is no longer a click.
-var dragged_from: Spot? = none
 
 // Where along the beam a loose cord was begun. That only matters until it's tied off.
 var nail_x = layout.width / 2.0
@@ -31,80 +28,33 @@ fn area(scene: Layout, spot: Spot) -> (Point, F64, F64) {
   }
 }
 
-// A stroke belongs to the pointer that began it, so a second finger is ignored.
-fn is_stray(event: PointerEvent) -> Bool {
-  threading.stroke is some(stroke) and stroke.pointer_id != event.id
-}
-
-pub fn follow(scene: Layout, event: PointerEvent, scale: Scale) {
-  if is_stray(event) { return }
-  at = Point { x: scale.to_units(event.x), y: scale.to_units(event.y) }
-  @pointer = at
-  @hovered = @all.first_where(spot => {
+fn spot_at(scene: Layout, at: Point) -> Spot? {
+  @all.first_where(spot => {
     (center, width, height) = area(scene, spot)
     (at.x - center.x).abs() <= width / 2.0 and (at.y - center.y).abs() <= height / 2.0
   })
-
-  if threading.in_hand is none and threading.stroke is none { @nail_x = at.x }
-  if threading.stroke?.start is some(start) and @hovered != start { drag_from(start, scene, at) }
 }
 
-// A drag takes in the spot where it began, and catches each wheel that it goes right over.
-fn drag_from(start: Spot, scene: Layout, at: Point) {
-  @dragged_from = start
-  if not is_held(start) { threading.take_cord_to(start) }
-  if not is_held(start) {
-    threading.set_stroke(none)
-    return
-  }
-
-  pulley =
-    Pulley.all.first_where(it => scene.wheel(it).distance_to(at) <= layout.wheel_radius) else return
-  if not is_held(:wheel(pulley)) and not is_held(:knot(:hook(pulley))) {
-    threading.take_cord_to(:wheel(pulley))
-  }
+// This is the wheel itself, which is smaller than its spot.
+fn wheel_at(scene: Layout, at: Point) -> Pulley? {
+  Pulley.all.first_where(pulley => scene.wheel(pulley).distance_to(at) <= layout.wheel_radius)
 }
 
-// Whether the cord in hand already goes to this spot.
-fn is_held(spot: Spot) -> Bool {
-  loose = threading.in_hand else return false
-  match spot {
-    :knot(knot) => loose.from == knot
-    :wheel(pulley) => loose.wheels.has(pulley)
+pub fn follow(scene: Layout, event: PointerEvent, scale: Scale) {
+  if strokes.is_stray(event) { return }
+  at = Point { x: scale.to_units(event.x), y: scale.to_units(event.y) }
+  @pointer = at
+  if strokes.is_under_way {
+    strokes.move(spot_at(scene, at), wheel_at(scene, at))
+  } else if threading.in_hand is none {
+    @nail_x = at.x
   }
-}
-
-// A drag takes in the spot where it ends, unless that would undo part of the cord.
-pub fn release(event: PointerEvent) {
-  if is_stray(event) { return }
-  if threading.stroke is not none
-      and @dragged_from is not none
-      and @hovered is some(end)
-      and threading.in_hand is some(loose)
-      and not loose.is_undone_by(end) {
-    threading.take_cord_to(end)
-  }
-
-  threading.set_stroke(none)
 }
 
 pub fn leave(event: PointerEvent) {
-  if is_stray(event) { return }
+  if strokes.is_stray(event) { return }
   @pointer = none
-  threading.set_stroke(none)
-}
-
-fn press(spot: Spot, event: PointerEvent) {
-  if event.button != 0 or is_stray(event) { return }
-  threading.set_stroke(Stroke { start: spot, pointer_id: event.id })
-  @hovered = spot
-  @dragged_from = none
-}
-
-// The browser also reports a click for a drag that comes back to where it began.
-fn click(spot: Spot) {
-  if @dragged_from != spot { threading.take_cord_to(spot) }
-  @dragged_from = none
+  strokes.end()
 }
 
 pub view Spots(scene: Layout) {
@@ -134,8 +84,8 @@ view Target(scene: Layout, spot: Spot) {
     role="button"
     tabindex="0"
     aria-label={wording.spot(spot)}
-    on.pointerdown={press(spot, event)}
-    on.click={click(spot)}
+    on.pointerdown={strokes.press(spot, event)}
+    on.click={strokes.click(spot)}
     on.keydown.enter={threading.take_cord_to(spot)}
     on.keydown.space.prevent={threading.take_cord_to(spot)}
   >

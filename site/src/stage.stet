@@ -13,6 +13,7 @@ import ./scene/kitchen { Kitchen, Workshop }
 import ./scene/layout { Layout, Scale, floor_y }
 import ./scene/ropes { Ropes }
 import ./spots { Spots }
+import ./strokes
 import ./threading
 
 live scene = Layout { parts: game.parts, pose: animation.pose }
@@ -37,7 +38,7 @@ pub view Stage() {
     }
     on.pointerup={
       dragging.release(event)
-      spots.release(event)
+      strokes.release(event)
     }
     on.pointercancel={dragging.cancel()}
     on.pointerleave={spots.leave(event)}

@@ -5,13 +5,9 @@ import ./game
 import ./pulling
 import ./rules/pegboard { LooseCord, Pegboard, Refusal, Spot }
 import ./rules/progress { Verdict }
+import ./strokes
 
 pub var in_hand: LooseCord? = none
-
-// A press on a spot, which may go on to drag a cord from there. It ends when the cord is put down.
-pub data Stroke { start: Spot, pointer_id: Int }
-pub var stroke: Stroke? = none
-
 pub var refusal: Refusal? = none
 pub var verdict: Verdict? = none
 pub var history = undo.History<Pegboard>.new()
@@ -44,11 +40,9 @@ pub fn take_cord_to(spot: Spot) {
   }
 }
 
-pub fn set_stroke(next: Stroke?) { @stroke = next }
-
 pub fn put_down() {
   @in_hand = none
-  @stroke = none
+  strokes.end()
   @refusal = none
   @verdict = none
 }
