@@ -4,6 +4,7 @@ import ./game
 import ./pulling
 import ./rules/rigging { Part }
 import ./rules/tackle { Notches, travel }
+import ./rules/wording
 
 var distance: Notches = 4
 var is_letting_out = false
@@ -42,7 +43,10 @@ pub view PullControls() {
       }
     </div>
     <p role="status" class.jammed={pulling.jammed_handle is not none}>
-      {pulling.attempt?.summary() else "Drag a handle in the picture, or press its button."}
+      {
+        pulling.attempt.map(wording.attempt)
+          else "Drag a handle in the picture, or press its button."
+      }
     </p>
   </section>
 }

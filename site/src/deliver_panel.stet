@@ -31,7 +31,9 @@ pub view DeliverPanel() {
         "Pulls add up now. Keep the bucket level by moving the teaspoon and the ladle just as far as each other."
       </p>
       <ul>
-        <Goal is_met={@delivery.is_door_down()}>"Lower the door to ↓{travel}"</Goal>
+        <Goal is_met={@delivery.is_door_down()}>
+          "Lower the door to {Fraction(travel).arrow_text()}"
+        </Goal>
         <Goal is_met={@delivery.is_at_shelf()}>
           "Bring the milk to its shelf, at {Fraction(@delivery.shelf).arrow_text()}"
         </Goal>

@@ -1,4 +1,4 @@
-// What comes of asking for a pull, and how to say it.
+// What comes of asking for a pull.
 import ./motion { is_stuck }
 import ./rigging { Part }
 import ./tackle { Outcome, Pull, Tackle, is_longest_fit, is_on_ruler, is_on_rulers, leads_to }
@@ -51,24 +51,4 @@ pub fn Attempt.new(before: Tackle, asked: Pull) -> Attempt {
   }
 
   Attempt { pull, outcome, after, stopped_by }
-}
-
-pub fn Attempt.summary(self) -> Text {
-  handle = @pull.handle.label
-  if @outcome == :jammed {
-    if @pull.clamps.has(@pull.handle) {
-      return "Jammed! {handle} is clamped itself, so nothing moved."
-    }
-
-    return "Jammed! {handle} can't budge, so nothing moved."
-  }
-
-  moved = if @pull.notches == 0 {
-    "{handle} didn't move"
-  } else {
-    "{handle} went {if @pull.notches < 0 { "up" } else { "down" }} {@pull.notches.abs().with_noun("notch", "notches")}"
-  }
-
-  part = @stopped_by else return "{moved}."
-  "{moved}. Any further would run {part.noun} off its ruler."
 }

@@ -46,10 +46,12 @@ pub fn Fraction.size_text(self) -> Text {
   if @bottom == 1 { "{@top.abs()}" } else { "{@top.abs()}/{@bottom}" }
 }
 
-// A positive distance is a drop.
-pub fn Fraction.arrow_text(self) -> Text {
-  if @top == 0 { "0" } else if @top > 0 { "↓{@size_text()}" } else { "↑{@size_text()}" }
+// Puts this distance's arrow before its size, however that's written. A positive one is a drop.
+pub fn Fraction.with_arrow(self, size: Str) -> Text {
+  if @top == 0 { "0" } else if @top > 0 { "↓{size}" } else { "↑{size}" }
 }
+
+pub fn Fraction.arrow_text(self) -> Text { @with_arrow(@size_text()) }
 
 expect Fraction(6, 4).arrow_text() == "↓3/2"
 expect Fraction(-8, 2).arrow_text() == "↑4"

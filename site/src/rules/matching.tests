@@ -1,6 +1,7 @@
 import ./helpers { Sketch, Tug, moves }
 import ./notation { rig }
 import ./rigging { Knot }
+import ./wording
 
 test "it doesn't matter which pulley is used, or which way a cord is threaded" {
   expect is_match(rig("a wheel1 nail, hook1 door"), rig("door hook3, nail wheel3 a"))
@@ -49,7 +50,7 @@ fn expect_alike(one: [Cord], other: [Cord], pulls: [Pull]) {
   for pull in pulls {
     expect agree_on(pull, one, other)
     (on_ours, on_theirs) = (Attempt(ours, pull), Attempt(theirs, pull))
-    expect on_ours.summary() == on_theirs.summary()
+    expect wording.attempt(on_ours) == wording.attempt(on_theirs)
     (ours, theirs) = (on_ours.after, on_theirs.after)
     expect moves(ours) == moves(theirs)
   }

@@ -19,7 +19,7 @@ pub fn Numerals.write(self, drop: Fraction) -> Text {
   }
 
   if self == :fractions or drop.top == 0 { return drop.arrow_text() }
-  "{if drop.top > 0 { "↓" } else { "↑" }}{decimal_text(hundredths(drop))}"
+  drop.with_arrow(decimal_text(hundredths(drop)))
 }
 
 // The distance without its sign, to the nearest hundredth. A half goes away from zero.

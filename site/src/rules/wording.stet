@@ -1,4 +1,5 @@
-// Puts pulls, cords, spots and relationships into words.
+// Puts what the rules work out into words: pulls, cords, spots, relationships and verdicts.
+import ./attempt { Attempt }
 import ./linear { Vector }
 import ./pegboard { Refusal, Spot, max_cords }
 import ./progress { Verdict }
@@ -13,6 +14,26 @@ pub fn pull(pull: Pull) -> Text {
   }
 
   "pull {pull.handle.label} with {clamped} clamped"
+}
+
+pub fn attempt(attempt: Attempt) -> Text {
+  (handle, notches) = (attempt.pull.handle.label, attempt.pull.notches)
+  if attempt.outcome == :jammed {
+    if attempt.pull.clamps.has(attempt.pull.handle) {
+      return "Jammed! {handle} is clamped itself, so nothing moved."
+    }
+
+    return "Jammed! {handle} can't budge, so nothing moved."
+  }
+
+  moved = if notches == 0 {
+    "{handle} didn't move"
+  } else {
+    "{handle} went {if notches < 0 { "up" } else { "down" }} {notches.abs().with_noun("notch", "notches")}"
+  }
+
+  part = attempt.stopped_by else return "{moved}."
+  "{moved}. Any further would run {part.noun} off its ruler."
 }
 
 pub fn knot(knot: Knot) -> Text {
