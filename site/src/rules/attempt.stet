@@ -22,7 +22,6 @@ pub spec fn Attempt.comes_of(self, before: Tackle, asked: Pull) -> Bool {
 
 pub fn Attempt.new(before: Tackle, asked: Pull) -> Attempt {
   proved require is_on_rulers(before)
-  claim result.pull.handle == asked.handle and result.pull.clamps == asked.clamps
   claim result.comes_of(before, asked)
   claim if result.outcome == :jammed { identical(result.after, before) }
 

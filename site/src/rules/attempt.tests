@@ -12,7 +12,8 @@ test "any pull on any pegboard has an answer within six notches" (
     for count in 0..=Part.all.size {
       clamps = Part.all[..count].filter(part => is_clamped[part.index()])
       attempt = Attempt(Tackle(sketch.cords()), Pull { handle, clamps, notches })
-      expect attempt.after.readings().all(drop => drop.top.abs() <= 6 * drop.bottom)
+      drops = Part.all.map(part => attempt.after.drop_of(part))
+      expect drops.all(drop => drop.top.abs() <= 6 * drop.bottom)
     }
   }
 }

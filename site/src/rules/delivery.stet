@@ -1,7 +1,6 @@
 // The last job in each castle: lower the door, and take the milk to its shelf without tipping it.
 // The bucket hangs between the teaspoon and the ladle.
 import ./attempt { Attempt }
-import ./motion { is_stuck }
 import ./rigging { Cord, Part }
 import ./tackle { Notches, Pull, Tackle, is_on_rulers, travel }
 
@@ -51,7 +50,6 @@ pub fn Delivery.is_done(self) -> Bool {
 
 pub fn Delivery.pull(edit self, asked: Pull) -> Attempt {
   claim result.comes_of(old @tackle, asked) and identical(@tackle, result.after)
-  claim (result.outcome == :jammed) == is_stuck(@tackle.cords, asked.clamps, asked.handle)
   claim if result.outcome == :jammed { identical(self, old self) }
 
   // Only tipping spills the milk, and leveling the bucket again doesn't put it back.

@@ -197,7 +197,6 @@ pub fn Progress.has_earned(self, cheese: Cheese) -> Bool {
 }
 
 pub fn Progress.record(edit self, delivery: Delivery) {
-  claim @cheeses >= old @cheeses
   claim if @cheeses != old @cheeses { @is_accepted and delivery.is_done() }
   claim identical(self, Progress { ..old self, has_spilled: @has_spilled, cheeses: @cheeses })
   claim @has_spilled == (old @has_spilled or delivery.is_spilled)

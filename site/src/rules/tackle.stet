@@ -44,13 +44,6 @@ pub fn Tackle.drop_of(self, part: Part) -> Fraction {
   Fraction(@drops[part.index()], @per_notch)
 }
 
-pub fn Tackle.readings(self) -> List<Fraction> {
-  claim result.size == rigging.part_count
-  claim every i, reading in result { reading.top * @per_notch == @drops[i] * reading.bottom }
-
-  Part.all.map(part => @drop_of(part))
-}
-
 pub fn Tackle.has_readings_of(self, other: Tackle) -> Bool {
   claim result == look_alike(self, other)
 

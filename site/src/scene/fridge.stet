@@ -47,7 +47,7 @@ pub view Fridge(drop: F64, is_celebrating: Bool) {
   </g>
   if is_celebrating {
     for x in [452, 494, 536] {
-      <g transform="translate({x} {hinge.y})"><mouse.Standing is_cheering={true}/></g>
+      <g transform="translate({x} {hinge.y})"><mouse.Cheering/></g>
     }
   }
 }

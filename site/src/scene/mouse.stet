@@ -12,21 +12,12 @@ pub view Dangling(is_straining: Bool) {
   </g>
 }
 
-// A mouse that stands on the origin.
-pub view Standing(is_cheering: Bool = false) {
-  <g class="mouse" class.cheering={is_cheering}>
+// A mouse that stands on the origin, with its paws in the air.
+pub view Cheering() {
+  <g class="mouse cheering">
     <path class="tail" d="M 6 -6 q 16 4 15 -8 q -1 -9 7 -10"/>
     <path class="leg" d="M -4 -6 v 5 h -5 M 4 -6 v 5 h 5"/>
-    <path
-      class="limb"
-      d={
-        if is_cheering {
-          "M -8 -20 L -19 -32 M 8 -20 L 19 -32"
-        } else {
-          "M -8 -22 L -13 -12 M 8 -22 L 13 -12"
-        }
-      }
-    />
+    <path class="limb" d="M -8 -20 L -19 -32 M 8 -20 L 19 -32"/>
     <ellipse class="fur" cy="-15" rx="10" ry="12"/>
     <ellipse class="belly" cy="-13" rx="6" ry="8"/>
     <g transform="translate(0 -32)"><Face/></g>
