@@ -3,7 +3,7 @@ import ./helpers {
   castle_name, cheeses_won, choose_mystery, haul, listed_cords, mystery_1_answer, notebook,
   readings, rig_and_open, thread,
 }
-import ./rules/fairness
+import ./rules/deliveries
 import ./rules/mysteries { MysteryNumber }
 import ./rules/wording
 import ./saves { Save, SavedCastle, open_with_save, open_with_saved_text }
@@ -57,10 +57,10 @@ test "the ten are finished without a mystery, and lead on to the first of those"
 }
 
 // Ties the mice's cords in the opposite order, each from its other end, and delivers the milk.
-fn win_backward(tab: BrowserTab, number: MysteryNumber, delivery: Str) {
+fn win_backward(tab: BrowserTab, number: MysteryNumber) {
   spots = mysteries.castle(number).cords.map(wording.cord).join(",").replace(" – ", ",")
   rig_and_open(tab, spots.split(',').list().reversed().join(","))
-  for pull in fairness.pulls(delivery) {
+  for pull in deliveries.known(:mystery(number)) {
     for part in pull.clamps { tab.click("Clamp {part.noun}") }
     haul(tab, pull.handle.label, pull.notches)
     for part in pull.clamps { tab.click("Clamp {part.noun}") }
@@ -70,17 +70,10 @@ fn win_backward(tab: BrowserTab, number: MysteryNumber, delivery: Str) {
 test "the first and last mysteries of each size are won, and count only among the mysteries" {
   set_time_limit(5m)
   tab = open_tab("/")
-  for (number, pulleys, delivery) in [
-    (1, 1, "c -6, b 6"),
-    (10, 1, "a -6, c 6"),
-    (11, 2, "a -4, a -2 b teaspoon"),
-    (50, 2, "b 3 door, b -6 a teaspoon, b 6 door, b -6 a teaspoon"),
-    (51, 3, "a -4 b, a -1 teaspoon ladle"),
-    (100, 3, "c -3, b 6 door, b -6 wooden_spoon, b -6 wooden_spoon"),
-  ] {
+  for (number, pulleys) in [(1, 1), (10, 1), (11, 2), (50, 2), (51, 3), (100, 3)] {
     if number is 11 | 51 { tab.click("Next castle") } else { choose_mystery(tab, number) }
     expect castle_name(tab) == "Mystery castle {number}"
-    win_backward(tab, number, delivery)
+    win_backward(tab, number)
     expect tab.count(css(".block")) == pulleys and cheeses_won(tab).size == 3
     expect tab.is_visible("Next castle") == (number < 100)
   }

@@ -1,30 +1,17 @@
+import ./deliveries
 import ./delivery { Delivery }
 import ./helpers { Sketch }
 import ./matching
 import ./mysteries
 import ./tackle { Pull, Tackle }
 
-// These were found by a separate search, which had arithmetic of its own.
-const deliveries: [List<(Part, Notches, List<Part>)>; castle_count] = [
-  [(:b, 4, []), (:a, -6, [])],
-  [(:b, 6, []), (:a, -6, [])],
-  [(:b, 5, []), (:a, -6, [])],
-  [(:a, -6, [:b]), (:c, -3, []), (:b, -6, [:a])],
-  [(:a, -6, [])],
-  [(:a, -6, [:b])],
-  [(:b, -2, [:a]), (:a, -6, [:b])],
-  [(:a, -6, [:c]), (:b, 4, [:wooden_spoon]), (:c, -6, [:a])],
-  [(:b, 2, []), (:b, -4, [:teaspoon, :ladle])],
-  [(:b, 4, [:a]), (:a, -5, [:b, :teaspoon])],
-]
-
 test "every castle's milk can be delivered without leaving the rulers" {
   for index, castle in all {
     var delivery = Delivery(castle.cords, castle.shelf)
-    for (handle, notches, clamps) in deliveries[index] {
+    for pull in deliveries.known(:named(index)) {
       expect not delivery.is_done()
-      attempt = delivery.pull(Pull { handle, notches, clamps })
-      expect attempt.outcome == :moved and attempt.pull.notches == notches
+      attempt = delivery.pull(pull)
+      expect attempt.outcome == :moved and attempt.pull.notches == pull.notches
       expect delivery.tackle.off_its_ruler() is none
     }
 

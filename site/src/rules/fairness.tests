@@ -1,7 +1,7 @@
 // What makes a mystery castle fair. These checks cover every pull, and don't sample.
 import ./castles { Castle }
 import ./delivery { Delivery, is_level }
-import ./helpers { moves }
+import ./helpers { moves, pulls }
 import ./linear { Vector, width }
 import ./matching
 import ./notation { rig }
@@ -104,21 +104,6 @@ pub fn renamings(cords: [Cord]) -> List<List<Cord>> {
 fn renamed(knot: Knot, names: [Part]) -> Knot {
   if knot is :part(part) { :part(names[part.index()]) } else { knot }
 }
-
-// Reads pulls such as "a -6, b 2 door ladle", each of which has a handle, a distance and any
-// clamps.
-pub fn pulls(text: Str) -> List<Pull> {
-  text.split(',').list().map(pull => {
-    words = pull.words().list()
-    Pull {
-      handle: part_named(words[0]),
-      notches: words[1].to_int() else panic("that's no distance"),
-      clamps: words[2..].map(word => part_named(word)),
-    }
-  })
-}
-
-fn part_named(word: Str) -> Part { Part.from_name(word) else panic("there's no such part") }
 
 const fair = "hook1 a, hook1 ladle, b wheel1 teaspoon, c door"
 

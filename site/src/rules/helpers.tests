@@ -1,3 +1,6 @@
+import ./castle_id { CastleId }
+import ./castles { castle_count }
+import ./mysteries
 import ./rigging { Cord, Knot, Part, Pulley }
 import ./tackle { Notches, Pull, Tackle }
 
@@ -29,4 +32,25 @@ pub data Tug { handle: HandleNumber, clamps: [Part?; 2], notches: Notches }
 
 pub fn Tug.pull(self) -> Pull {
   Pull { handle: Part.all[@handle], clamps: @clamps.filter_map(part => part), notches: @notches }
+}
+
+// Reads pulls such as "a -6, b 2 door ladle", each of which has a handle, a distance and any
+// clamps.
+pub fn pulls(text: Str) -> List<Pull> {
+  text.split(',').list().map(pull => {
+    words = pull.words().list()
+    Pull {
+      handle: part_named(words[0]),
+      notches: words[1].to_int() else panic("that's no distance"),
+      clamps: words[2..].map(word => part_named(word)),
+    }
+  })
+}
+
+fn part_named(word: Str) -> Part { Part.from_name(word) else panic("there's no such part") }
+
+// The ten, and then the hundred.
+pub fn every_castle() -> List<CastleId> {
+  List.filled_by(castle_count, index => CastleId.named(index))
+    + mysteries.numbers.map(number => CastleId.mystery(number))
 }
