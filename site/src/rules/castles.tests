@@ -1,37 +1,25 @@
 import ./deliveries
-import ./delivery { Delivery }
-import ./helpers { Sketch }
+import ./helpers { Sketch, every_castle }
 import ./matching
-import ./mysteries
-import ./tackle { Pull, Tackle }
+import ./soundness
+import ./tackle { Tackle }
 
-test "every castle's milk can be delivered without leaving the rulers" {
-  for index, castle in all {
-    var delivery = Delivery(castle.cords, castle.shelf)
-    for pull in deliveries.known(:named(index)) {
-      expect not delivery.is_done()
-      attempt = delivery.pull(pull)
-      expect attempt.outcome == :moved and attempt.pull.notches == pull.notches
-      expect delivery.tackle.off_its_ruler() is none
-    }
-
-    expect delivery.is_done()
+test "every castle fits on the pegboard, moves each of its parts, and can be finished" {
+  set_time_limit(120s)
+  for id in every_castle() {
+    expect (id, soundness.faults(id.castle(), deliveries.known(id))) == (id, [])
   }
 }
 
-test "some pull moves each part of every castle" {
-  for castle in all {
-    results =
-      matching.every_pull(castle.parts()).filter_map(pull => Tackle(castle.cords).after(pull))
-    expect castle.parts().all(part => results.any(tackle => tackle.drop_of(part).top != 0))
-  }
+test "some pull shows up any wrong pegboard, in every castle" {
+  set_time_limit(120s)
+  expect every_castle().filter(id => not soundness.is_settled_by_its_pulls(id.castle())) == []
 }
-
-fn with_the_mysteries() -> List<Castle> { all + mysteries.numbers.map(mysteries.castle) }
 
 test "every pull of a castle has room for at least one notch" {
   set_time_limit(120s)
-  for castle in with_the_mysteries() {
+  for id in every_castle() {
+    castle = id.castle()
     expect matching.every_pull(castle.parts())
       .all(pull => Tackle(castle.cords).shortened(pull) == pull)
   }
@@ -41,7 +29,8 @@ test "every pull of a castle has room for at least one notch" {
 // numerators are kept small by the rulers.
 test "no delivery is long enough to need large fractions" {
   set_time_limit(120s)
-  for castle in with_the_mysteries() {
+  for id in every_castle() {
+    castle = id.castle()
     var multiple = 1
     for pull in matching.every_pull(castle.parts()) {
       after = Tackle(castle.cords).after(pull) else continue
@@ -56,7 +45,8 @@ test "no delivery is long enough to need large fractions" {
 // that are a hundredth or more apart never round alike.
 test "no spill is too small for decimals to show" {
   set_time_limit(120s)
-  for castle in with_the_mysteries() {
+  for id in every_castle() {
+    castle = id.castle()
     for pull in matching.every_pull(castle.parts()) {
       after = Tackle(castle.cords).after(pull) else continue
       tilt = (after.drops[Part.teaspoon.index()] - after.drops[Part.ladle.index()]).abs()
@@ -65,11 +55,16 @@ test "no spill is too small for decimals to show" {
   }
 }
 
-test "no two castles have the same answer" {
-  for later in 0..castle_count {
-    for earlier in 0..later {
-      expect not matching.is_match(all[earlier].cords, all[later].cords)
+test "no two castles have the same relationships, however their parts are renamed" {
+  set_time_limit(120s)
+  var earlier = List<List<Cord>>()
+  for id in every_castle() {
+    cords = id.castle().cords
+    for renamed in soundness.renamings(cords) {
+      expect earlier.find_where(other => matching.is_match(other, renamed)) is none
     }
+
+    earlier.push(cords)
   }
 }
 

@@ -13,11 +13,6 @@ test "every mystery is fair" {
   }
 }
 
-test "some pull shows up any wrong pegboard, in every mystery" {
-  set_time_limit(120s)
-  expect numbers.filter(number => not fairness.is_settled_by_its_pulls(castle(number))) == []
-}
-
 test "ten mysteries have one pulley, forty have two and fifty have three" {
   for number in numbers {
     count = if number <= 10 { 1 } else if number <= 50 { 2 } else { 3 }
@@ -27,18 +22,6 @@ test "ten mysteries have one pulley, forty have two and fifty have three" {
     // These are the pulleys that the open box draws.
     expect Pulley.all.filter(pulley => built.cords.any(cord => cord.touches(pulley)))
       == Pulley.all[..count]
-  }
-}
-
-test "no mystery has another castle's relationships, however its parts are renamed" {
-  set_time_limit(120s)
-  var earlier = castles.all.map(other => other.cords)
-  for number in numbers {
-    for renamed in fairness.renamings(castle(number).cords) {
-      expect earlier.find_where(other => matching.is_match(other, renamed)) is none
-    }
-
-    earlier.push(castle(number).cords)
   }
 }
 

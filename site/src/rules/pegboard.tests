@@ -1,4 +1,3 @@
-import ./castles
 import ./notation { rig }
 
 fn board(cords: Str) -> Pegboard { Pegboard.of(rig(cords)) else panic("that doesn't fit") }
@@ -39,8 +38,4 @@ test "a saved board that couldn't have been built isn't read" {
   twice = `{"cords":[{"from":"nail","wheels":["first","first"],"to":"nail"}]}`
   expect json.try_decode<Pegboard>(twice) is none
   expect json.try_decode<Pegboard>(twice.replace(`"first",`, "")) == board("nail wheel1 nail")
-}
-
-test "every castle's rigging fits on the pegboard" {
-  expect castles.all.all(castle => Pegboard.of(castle.cords) is not none)
 }

@@ -1,5 +1,4 @@
-import ./castles { castle_count }
-import ./mysteries
+import ./helpers { every_castle }
 import ./notation { rig }
 import ./rigging { Cord, Knot, Pulley }
 
@@ -127,14 +126,7 @@ fn near_misses(castle: Castle) -> List<List<Cord>> {
 }
 
 test "the pull that the mice add shows up in red, for every near miss of every castle" {
-  expect_near_misses_shown(castles.all[each(0..castle_count)])
-}
-
-test "the pull that the mice add shows up in red, for every near miss of every mystery" {
-  expect_near_misses_shown(mysteries.castle(each(1..=mysteries.mystery_count)))
-}
-
-fn expect_near_misses_shown(castle: Castle) {
+  castle = every_castle()[each(0..every_castle().size)].castle()
   for cords in near_misses(castle) {
     var progress = progress_with(cords: cords)
     if check(edit progress, castle) == :accepted {
