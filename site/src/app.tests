@@ -1,5 +1,7 @@
 import test_tabs { BrowserTab, css, open_tab }
-import ./helpers { butter_gate_answer, castle_name, listed_cords, notebook, readings, thread }
+import ./helpers {
+  butter_gate_answer, castle_name, cheeses_won, listed_cords, notebook, readings, thread,
+}
 import ./rules/notation { rig }
 import ./rules/tackle { Pull }
 import ./saves { Save, SavedBoard, SavedCastle, open_with_save, read_save, write_save }
@@ -16,6 +18,25 @@ test "a pull moves the parts that are tied to its handle" {
   tab.click("3 notches")
   tab.click("Let out B")
   expect readings(tab) == "0 ↑3 0 ↓3 ↓3"
+}
+
+test "README.md's example runs as it's shown" {
+  tab = open_tab("/")
+  tab.click("Pull A")
+  expect readings(tab) == "↓4 0 ↑4 0 0"
+  tab.click("Pull B")
+  expect readings(tab) == "0 ↓4 0 ↑4 ↑4"
+  tab.click("Go to the pegboard")
+  thread(tab, butter_gate_answer)
+  expect readings(tab) == "0 0 0 0 0"
+  tab.click("Check my rigging")
+  tab.click("Open the box")
+  expect readings(tab) == "0 0 0 0 0"
+  tab.click("Pull B")
+  expect readings(tab) == "0 ↓4 0 ↑4 ↑4"
+  for control in ["↑ Up", "6 notches", "Let out A"] { tab.click(control) }
+  expect readings(tab) == "↑6 ↓4 ↓6 ↑4 ↑4"
+  expect tab.is_visible("The bridge is down!") and cheeses_won(tab).size == 3
 }
 
 test "a newcomer is invited to pull, and can read how to play" {
