@@ -45,7 +45,8 @@ pub fn Campaign.read(text: Str) -> Campaign? {
       }
     }
 
-    campaign.in_castle(id) = saved.progress(id).limited_to(id.castle().parts())
+    progress = saved.find(id) else panic("a castle that was played has progress")
+    campaign.in_castle(id) = progress.limited_to(id.castle().parts())
   }
 
   campaign
